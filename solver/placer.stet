@@ -37,6 +37,12 @@ pub fn Placer.new(rule_count: Size, constraints: [Constraint], in_force: [Bool])
 
 pub fn Placer.is_complete(self) -> Bool { @order.size == @holds.size }
 
+// Gives up on a constraint, and places the rules that this frees.
+pub fn Placer.waive(edit self, id: Size) {
+  @close(id)
+  @place_ready_rules()
+}
+
 fn Placer.place_ready_rules(edit self) {
   while @ready.first_from(0) is some(rule) { @place(rule) }
 }
