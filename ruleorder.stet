@@ -13,6 +13,9 @@ pub data Rule<Condition, Outcome> { condition: Condition, outcome: Outcome }
 
 pub data Example<Input, Outcome> { input: Input, approved: Outcome }
 
+// The rule at `earlier` has to come somewhere before the one at `later`.
+pub data Precedence { earlier: Int, later: Int }
+
 pub type Answer<Condition, Outcome> =
   | ordered(Ordering<Condition, Outcome>)
   | contradiction(Contradiction)
@@ -24,34 +27,71 @@ pub data Ordering<Condition, Outcome> {
   order: List<Size>,
 }
 
-// No order gets all of these examples right. Without any one of them, some order does.
-pub data Contradiction { examples: List<Size> }
+pub data Contradiction {
+  // No order that honors the precedences gets all of these right. Without any one, some order does.
+  examples: List<Size>,
+  // The precedences that these examples clash with. It's empty if they'd clash under none at all.
+  precedences: List<Size>,
+}
 
-// Returns an order that gets every example right, or else a contradiction.
+// The precedences can't be honored, whatever the examples are. Each case holds their positions.
+pub type PrecedenceError = unknown_rule(Size) | circular(List<Size>)
+
+PrecedenceError is Shown {
+  fn text(self) -> Text {
+    match self {
+      :unknown_rule(id) => "precedence {id} names a rule that isn't in the list"
+      :circular(ids) => "precedences {ids} would put a rule before itself"
+    }
+  }
+}
+
+// Returns an order that gets every example right and honors every precedence, or a contradiction.
 //
 // `matches` is called once for each rule and example. `fallback` is the outcome of an input that no
 // rule matches, if your list has one.
 pub fn reorder<Condition: Owned + Copy, Input, Outcome: Owned + Copy + Equal, E>(
   rules: [Rule<Condition, Outcome>],
   examples: [Example<Input, Outcome>],
+  precedences: [Precedence],
   matches: fn(Condition, Input) -> Bool fails E,
   fallback: Outcome? = none,
-) -> Answer<Condition, Outcome> fails E {
+) -> Answer<Condition, Outcome> fails PrecedenceError | E {
+  fixed = fixed_constraints(precedences, rules.size)
   var constraints = List<Constraint>()
   for id, example in examples {
     constraint = constraint_for(example, rules, matches)
     gets_fallback = constraint.followers.is_empty() and fallback == example.approved
     if constraint.leaders.is_empty() and not gets_fallback {
-      return :contradiction(Contradiction { examples: [id] })
+      return :contradiction(Contradiction { examples: [id], precedences: [] })
     }
 
     constraints.push(constraint)
   }
 
+  // These go last, so that all of them are in force while the solver decides which examples to
+  // keep.
+  constraints.append(fixed)
   match solver.solve(rules.size, constraints) {
     :order(order) => :ordered(Ordering { rules: order.map(rule => rules[rule]), order })
-    :conflict(ids) => :contradiction(Contradiction { examples: ids })
+    :conflict(ids) => :contradiction(Contradiction {
+      examples: examples_among(ids, examples.size),
+      precedences: precedences_among(ids, examples.size),
+    })
   }
+}
+
+fn fixed_constraints(precedences: [Precedence], rule_count: Size) -> List<Constraint>
+    fails PrecedenceError {
+  var constraints = List<Constraint>()
+  for id, precedence in precedences {
+    Precedence { earlier, later } = precedence
+    if not (0 <= earlier < rule_count and 0 <= later < rule_count) { fail :unknown_rule(id) }
+    constraints.push(Constraint { leaders: [earlier], followers: [later] })
+  }
+
+  if solver.solve(rule_count, constraints) is :conflict(ids) { fail :circular(ids) }
+  constraints
 }
 
 fn constraint_for<Condition, Input, Outcome: Equal, E>(
@@ -66,4 +106,12 @@ fn constraint_for<Condition, Input, Outcome: Equal, E>(
   }
 
   Constraint { leaders, followers }
+}
+
+fn examples_among(constraint_ids: [Size], example_count: Size) -> List<Size> {
+  constraint_ids.filter(id => id < example_count)
+}
+
+fn precedences_among(constraint_ids: [Size], example_count: Size) -> List<Size> {
+  constraint_ids.filter_map(id => Size.of(id - example_count))
 }

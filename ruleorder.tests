@@ -6,6 +6,8 @@ fn example(path: Str, approved: Access) -> Example<Text, Access> {
   Example { input: path, approved }
 }
 
+fn before(earlier: Int, later: Int) -> Precedence { Precedence { earlier, later } }
+
 fn is_prefix(prefix: Text, path: Text) -> Bool { path.starts_with(prefix) }
 
 fn site_rules() -> List<Rule<Text, Access>> {
@@ -24,19 +26,19 @@ fn contradiction(answer: Answer<Text, Access>) -> Contradiction {
 
 test "a broad rule goes just below the narrow rule that it was hiding" {
   examples = [example("/admin/users", :deny), example("/admin/help/faq", :allow)]
-  found = ordering(reorder(site_rules(), examples, is_prefix))
+  found = ordering(reorder(site_rules(), examples, [], is_prefix))
   expect found.order == [1, 2, 0, 3]
   expect found.rules.map(each => each.condition) == ["/shop", "/admin/help", "/admin", "/tmp"]
 }
 
 test "an order that already works is left unchanged" {
   examples = [example("/admin/help/faq", :deny), example("/shop/cart", :allow)]
-  found = ordering(reorder(site_rules(), examples, is_prefix))
+  found = ordering(reorder(site_rules(), examples, [], is_prefix))
   expect found.rules == site_rules()
 }
 
 test "an empty list is in order" {
-  found = ordering(reorder(site_rules()[..0], List<Example<Text, Access>>(), is_prefix))
+  found = ordering(reorder(site_rules()[..0], List<Example<Text, Access>>(), [], is_prefix))
   expect found.rules.is_empty()
 }
 
@@ -47,7 +49,7 @@ test "two examples that need opposite orders are a contradiction" {
     example("/admin/help/edit", :deny),
   ]
 
-  found = contradiction(reorder(site_rules(), examples, is_prefix))
+  found = contradiction(reorder(site_rules(), examples, [], is_prefix))
   expect found.examples == [0, 2]
 }
 
@@ -59,21 +61,21 @@ test "an example that no rule gets right is reported alone, ahead of any larger 
   ]
 
   // The fallback doesn't help, since a rule matches.
-  found = contradiction(reorder(site_rules(), examples, is_prefix, fallback: :allow))
+  found = contradiction(reorder(site_rules(), examples, [], is_prefix, fallback: :allow))
   expect found.examples == [0]
 }
 
 test "an example that no rule matches is only right if the fallback is" {
   examples = [example("/blog", :deny)]
-  expect reorder(site_rules(), examples, is_prefix, fallback: :deny) is :ordered(_)
-  expect reorder(site_rules(), examples, is_prefix, fallback: :allow) is :contradiction(_)
-  expect reorder(site_rules(), examples, is_prefix) is :contradiction(_)
+  expect reorder(site_rules(), examples, [], is_prefix, fallback: :deny) is :ordered(_)
+  expect reorder(site_rules(), examples, [], is_prefix, fallback: :allow) is :contradiction(_)
+  expect reorder(site_rules(), examples, [], is_prefix) is :contradiction(_)
 }
 
 test "each rule is tried on each example once, even to find a contradiction" {
   examples = [example("/admin/help/faq", :allow), example("/admin/help/edit", :deny)]
   var calls = 0
-  _ = reorder(site_rules(), examples, (prefix, path) => {
+  _ = reorder(site_rules(), examples, [], (prefix, path) => {
     calls += 1
     is_prefix(prefix, path)
   })
@@ -84,8 +86,47 @@ test "each rule is tried on each example once, even to find a contradiction" {
 data BadPattern { pattern: Text }
 
 test "a failure of the match function reaches the caller" {
-  expect reorder(site_rules(), [example("/shop", :allow)], (prefix, path) => {
+  expect reorder(site_rules(), [example("/shop", :allow)], [], (prefix, path) => {
     if prefix == "/tmp" { fail BadPattern { pattern: prefix } }
     is_prefix(prefix, path)
   }) fails BadPattern { pattern: "/tmp" }
 }
+
+test "a precedence is honored even where no example needs it" {
+  examples = [example("/admin/help/faq", :allow)]
+  expect ordering(reorder(site_rules(), examples, [before(0, 1)], is_prefix)).order == [2, 0, 1, 3]
+}
+
+test "a contradiction names the precedences that have a part in it" {
+  examples = [example("/shop/cart", :allow), example("/admin/help/faq", :allow)]
+  precedences = [before(0, 1), before(0, 3), before(1, 2)]
+  found = contradiction(reorder(site_rules(), examples, precedences, is_prefix))
+  expect found == Contradiction { examples: [1], precedences: [0, 2] }
+}
+
+test "a contradiction leaves out an example that a precedence makes needless" {
+  examples = [example("/admin/help/faq", :allow), example("/admin/help/edit", :deny)]
+  found = contradiction(reorder(site_rules(), examples, [before(0, 2)], is_prefix))
+  expect found == Contradiction { examples: [0], precedences: [0] }
+}
+
+test "no example is blamed for precedences that go round in a circle" {
+  examples = [example("/tmp/report", :allow)]
+  circle = [before(0, 1), before(2, 3), before(1, 2), before(2, 0)]
+  expect reorder(site_rules(), examples, circle, is_prefix) fails :circular([0, 2, 3])
+  expect reorder(site_rules(), examples, [before(1, 1)], is_prefix) fails :circular([0])
+}
+
+test "a precedence has to name rules in the list" {
+  unknown = each(-1, 4, Int.min_value(), Int.max_value())
+  precedences = [before(0, 3), each(before(0, unknown), before(unknown, 0))]
+  expect reorder(
+    site_rules(),
+    [example("/shop", :allow)],
+    precedences,
+    is_prefix,
+  ) fails :unknown_rule(1)
+}
+
+expect "{PrecedenceError.unknown_rule(1)}" == "precedence 1 names a rule that isn't in the list"
+expect "{PrecedenceError.circular([0, 2])}" == "precedences [0, 2] would put a rule before itself"
