@@ -1,0 +1,159 @@
+// Judges the package's answers by trying every order of the rules. The model calls none of the
+// package's code.
+
+import random
+import ruleorder { Contradiction, Example, Ordering, Precedence, Rule, reorder }
+
+// A rule's condition is its own position, and an input lists the rules that match it.
+data World {
+  rules: List<Rule<Size, Int>>,
+  examples: List<Example<List<Size>, Int>>,
+  precedences: List<Precedence>,
+  fallback: Int?,
+}
+
+// Every order, sorted as a dictionary would sort them.
+fn all_orders(rule_count: Size) -> List<List<Size>> {
+  var orders: List<List<Size>> = [[]]
+  for _ in 0..rule_count {
+    var longer = List<List<Size>>()
+    for order in orders {
+      for rule in 0..rule_count {
+        if not order.has(rule) { longer.push(order + [Size(rule)]) }
+      }
+    }
+
+    orders = longer
+  }
+
+  orders
+}
+
+fn World.gets_right(self, order: [Size], example: Example<List<Size>, Int>) -> Bool {
+  for rule in order {
+    if example.input.has(rule) { return @rules[rule].outcome == example.approved }
+  }
+
+  @fallback == example.approved
+}
+
+fn honors(order: [Size], precedence: Precedence) -> Bool {
+  for rule in order {
+    if rule == precedence.later { return false }
+    if rule == precedence.earlier { return true }
+  }
+
+  false
+}
+
+fn World.works(self, order: [Size]) -> Bool {
+  @examples.all(example => @gets_right(order, example))
+    and @precedences.all(precedence => honors(order, precedence))
+}
+
+fn World.is_solvable(self, orders: [List<Size>]) -> Bool { orders.any(order => @works(order)) }
+
+fn World.check(self, orders: [List<Size>]) {
+  answer = reorder(
+    @rules,
+    @examples,
+    @precedences,
+    (rule, input) => input.has(rule),
+    @fallback,
+  ) catch e {
+    :circular(ids) = e else panic("every precedence names rules in the list")
+    World { ..self, examples: [] }.check_blamed_precedences(ids, orders)
+    return
+  }
+
+  match answer {
+    :ordered(found) => @check_ordering(found, orders)
+    :contradiction(found) => @check_contradiction(found, orders)
+  }
+}
+
+fn World.check_ordering(self, found: Ordering<Size, Int>, orders: [List<Size>]) {
+  // The current order is the first of all, so this also says that it's kept if it works.
+  best = orders.first_where(order => @works(order)) else panic("no order works")
+  expect found.order == best
+  expect found.rules == best.map(rule => @rules[rule])
+}
+
+fn World.check_contradiction(self, found: Contradiction, orders: [List<Size>]) {
+  group = World { ..self, examples: found.examples.map(id => @examples[id]) }
+  expect not found.examples.is_empty() and found.examples.is_sorted()
+  expect not group.is_solvable(orders)
+  for at in 0..group.examples.size {
+    var rest = copy group
+    _ = rest.examples.remove(at)
+    expect rest.is_solvable(orders)
+  }
+
+  group.check_blamed_precedences(found.precedences, orders)
+}
+
+// These precedences are enough to rule out every order, and each of them is needed for that.
+fn World.check_blamed_precedences(self, ids: [Size], orders: [List<Size>]) {
+  blamed = World { ..self, precedences: ids.map(id => @precedences[id]) }
+  expect ids.is_sorted() and not blamed.is_solvable(orders)
+  for at in 0..ids.size {
+    var rest = copy blamed
+    _ = rest.precedences.remove(at)
+    expect rest.is_solvable(orders)
+  }
+}
+
+fn rules_with(outcomes: [Int]) -> List<Rule<Size, Int>> {
+  List.filled_by(outcomes.size, at => Rule { condition: Size(at), outcome: outcomes[at] })
+}
+
+// The low three bits say which rules match, and the fourth is the approved outcome.
+fn example_from(bits: Int) -> Example<List<Size>, Int> {
+  rules: List<Size> = [0, 1, 2]
+  Example { input: rules.filter(rule => (bits >> rule) & 1 == 1), approved: bits >> 3 }
+}
+
+test "every world of three rules, two outcomes, two examples and up to one precedence" {
+  orders = all_orders(3)
+  rules = rules_with([0, each(0, 1), each(0, 1)])
+  fallback: Int? = if each(true, false) { each(0, 1) } else { none }
+  var precedences = List<Precedence>()
+  if each(true, false) {
+    precedences.push(Precedence { earlier: each(0..3), later: each(0..3) })
+  }
+
+  for first in 0..16 {
+    for second in 0..16 {
+      World {
+        rules,
+        examples: [example_from(first), example_from(second)],
+        precedences,
+        fallback,
+      }.check(orders)
+    }
+  }
+}
+
+// An example is approved as one of its rules would judge it, or else most worlds would end at a
+// contradiction of one.
+fn random_world(edit rng: random.Rng, rule_count: Size) -> World {
+  rules = rules_with(List.filled_by(rule_count, _ => Int(rng.below(4))))
+  examples = List.filled_by(rng.below(12), _ => {
+    input = List.filled_by(2 + rng.below(2), _ => Size(rng.below(rule_count)))
+    Example { approved: rules[input[0]].outcome, input }
+  })
+
+  precedences = List.filled_by(rng.below(4), _ => {
+    earlier = rng.below(rule_count)
+    Precedence { earlier, later: (earlier + 1 + rng.below(rule_count - 1)) % rule_count }
+  })
+
+  World { rules, examples, precedences, fallback: none }
+}
+
+test "random worlds of up to six rules" {
+  rule_count = each(2..=6)
+  orders = all_orders(rule_count)
+  var rng = random.new(1)
+  for _ in 0..1_000 { random_world(edit rng, rule_count).check(orders) }
+}
