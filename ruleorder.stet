@@ -6,6 +6,7 @@
 pub module
 
 import ./solver/constraint { Constraint }
+import ./solver/delays { find_delays }
 import ./solver/solver
 
 // The first rule whose condition matches an input decides that input's outcome.
@@ -25,6 +26,22 @@ pub data Ordering<Condition, Outcome> {
   rules: List<Rule<Condition, Outcome>>,
   // For each rule in the new list, its position in the old one.
   order: List<Size>,
+  // These are in the old list's order. The rules that aren't here kept their order among
+  // themselves.
+  moves: List<Move>,
+}
+
+// A rule that now comes after a rule that it used to come before. At least one example or
+// precedence called for that.
+pub data Move {
+  // Its positions in the old list and in the new one. Since others move too, `to` can be the
+  // smaller.
+  from: Size,
+  to: Size,
+  // What it would misjudge or break, if it were put back just ahead of the first rule that passed
+  // it.
+  examples: List<Size>,
+  precedences: List<Size>,
 }
 
 pub data Contradiction {
@@ -73,7 +90,11 @@ pub fn reorder<Condition: Owned + Copy, Input, Outcome: Owned + Copy + Equal, E>
   // keep.
   constraints.append(fixed)
   match solver.solve(rules.size, constraints) {
-    :order(order) => :ordered(Ordering { rules: order.map(rule => rules[rule]), order })
+    :order(order) => :ordered(Ordering {
+      rules: order.map(rule => rules[rule]),
+      moves: find_moves(order, constraints, examples.size),
+      order,
+    })
     :conflict(ids) => :contradiction(Contradiction {
       examples: examples_among(ids, examples.size),
       precedences: precedences_among(ids, examples.size),
@@ -106,6 +127,15 @@ fn constraint_for<Condition, Input, Outcome: Equal, E>(
   }
 
   Constraint { leaders, followers }
+}
+
+fn find_moves(order: [Size], constraints: [Constraint], example_count: Size) -> List<Move> {
+  find_delays(order, constraints).map(delay => Move {
+    from: delay.rule,
+    to: delay.position,
+    examples: examples_among(delay.held_by, example_count),
+    precedences: precedences_among(delay.held_by, example_count),
+  })
 }
 
 fn examples_among(constraint_ids: [Size], example_count: Size) -> List<Size> {

@@ -29,12 +29,13 @@ test "a broad rule goes just below the narrow rule that it was hiding" {
   found = ordering(reorder(site_rules(), examples, [], is_prefix))
   expect found.order == [1, 2, 0, 3]
   expect found.rules.map(each => each.condition) == ["/shop", "/admin/help", "/admin", "/tmp"]
+  expect found.moves == [Move { from: 0, to: 2, examples: [1], precedences: [] }]
 }
 
 test "an order that already works is left unchanged" {
   examples = [example("/admin/help/faq", :deny), example("/shop/cart", :allow)]
   found = ordering(reorder(site_rules(), examples, [], is_prefix))
-  expect found.rules == site_rules()
+  expect found.rules == site_rules() and found.moves.is_empty()
 }
 
 test "an empty list is in order" {
@@ -94,7 +95,12 @@ test "a failure of the match function reaches the caller" {
 
 test "a precedence is honored even where no example needs it" {
   examples = [example("/admin/help/faq", :allow)]
-  expect ordering(reorder(site_rules(), examples, [before(0, 1)], is_prefix)).order == [2, 0, 1, 3]
+  found = ordering(reorder(site_rules(), examples, [before(0, 1)], is_prefix))
+  expect found.order == [2, 0, 1, 3]
+  expect found.moves == [
+    Move { from: 0, to: 1, examples: [0], precedences: [] },
+    Move { from: 1, to: 2, examples: [], precedences: [0] },
+  ]
 }
 
 test "a contradiction names the precedences that have a part in it" {

@@ -2,7 +2,7 @@
 // package's code.
 
 import random
-import ruleorder { Contradiction, Example, Ordering, Precedence, Rule, reorder }
+import ruleorder { Contradiction, Example, Move, Ordering, Precedence, Rule, reorder }
 
 // A rule's condition is its own position, and an input lists the rules that match it.
 data World {
@@ -77,6 +77,31 @@ fn World.check_ordering(self, found: Ordering<Size, Int>, orders: [List<Size>]) 
   best = orders.first_where(order => @works(order)) else panic("no order works")
   expect found.order == best
   expect found.rules == best.map(rule => @rules[rule])
+  expect found.moves == @moves_in(best)
+  expect found.moves.all(move => move.examples.size + move.precedences.size > 0)
+}
+
+// Puts each rule that was passed back ahead of the first that passed it, and sees what goes wrong.
+fn World.moves_in(self, order: [Size]) -> List<Move> {
+  var moves = List<Move>()
+  for to, rule in order {
+    passed_at = order[..to].find_where(other => other > rule) else continue
+    var undone = copy order
+    undone.insert(passed_at, undone.remove(to))
+
+    var move = Move { from: rule, to, examples: [], precedences: [] }
+    for id, example in @examples {
+      if not @gets_right(undone, example) { move.examples.push(id) }
+    }
+
+    for id, precedence in @precedences {
+      if not honors(undone, precedence) { move.precedences.push(id) }
+    }
+
+    moves.push(move)
+  }
+
+  moves.sorted_by(move => move.from)
 }
 
 fn World.check_contradiction(self, found: Contradiction, orders: [List<Size>]) {
