@@ -1,0 +1,92 @@
+// Runs large inputs through a built program, checks each answer, and prints how long it took.
+
+import ruleorder { Answer, Example, Precedence, Rule, reorder }
+
+// A rule's condition is its own position, and an input matches the rules from `low` to `high`, or
+// only those two.
+data Span { low: Int, high: Int, is_filled: Bool = false }
+
+fn matches(rule: Int, span: Span) -> Bool {
+  if span.is_filled { span.low <= rule <= span.high } else { rule == span.low or rule == span.high }
+}
+
+data WrongAnswer { name: Text }
+
+// Each rule has an outcome of its own.
+fn check(
+  name: Str,
+  rule_count: Size,
+  examples: [Example<Span, Int>],
+  precedences: [Precedence],
+  is_right: fn(Answer<Int, Int>) -> Bool,
+) {
+  rules = List.filled_by(rule_count, at => Rule<Int, Int> { condition: at, outcome: at })
+  start = Clock.monotonic()
+  answer = reorder(rules, examples, precedences, matches)
+  Console.print("{name}: {(Clock.monotonic() - start).ms()} ms")
+  if not is_right(answer) { fail WrongAnswer { name } }
+}
+
+// An example that needs the next rule to come before this one.
+fn next_wins(rule: Int) -> Example<Span, Int> {
+  Example { input: Span { low: rule, high: rule + 1 }, approved: rule + 1 }
+}
+
+fn is_reversal(answer: Answer<Int, Int>, rule_count: Size) -> Bool {
+  answer is :ordered(found)
+    and found.order == List.filled_by(rule_count, at => Size(rule_count - 1 - at))
+    and found.moves.size == rule_count - 1
+}
+
+fn blames(answer: Answer<Int, Int>, example_count: Size, precedence_count: Size) -> Bool {
+  answer is :contradiction(found)
+    and found.examples.size == example_count
+    and found.precedences.size == precedence_count
+}
+
+fn main() {
+  var sparse = List.filled_by(100_000, id => next_wins(id % 9_999))
+  check(
+    "10,000 rules reversed by 100,000 examples",
+    10_000,
+    sparse,
+    [],
+    answer => is_reversal(answer, 10_000),
+  )
+
+  sparse.push(Example { input: Span { low: 5_000, high: 5_001 }, approved: 5_000 })
+  check("the same, with one bad example", 10_000, sparse, [], answer => blames(answer, 2, 0))
+
+  dense = List.filled_by(20_000, id => Example<Span, Int> {
+    input: Span { low: 0, high: id % 1_000, is_filled: true },
+    approved: id % 1_000,
+  })
+
+  check("10 million matches", 1_000, dense, [], answer => is_reversal(answer, 1_000))
+
+  first_wins = Example { input: Span { low: 0, high: 999 }, approved: 0 }
+  circle = List.filled_by(999, rule => next_wins(rule)) + [first_wins]
+  check("a contradiction of 1,000 examples", 1_000, circle, [], answer => blames(answer, 1_000, 0))
+
+  bystanders = List.filled(10_000, Example {
+    input: Span { low: 1_000, high: 1_999, is_filled: true },
+    approved: 1_000,
+  })
+
+  check(
+    "the same, among 10 million other matches",
+    2_000,
+    circle + bystanders,
+    [],
+    answer => blames(answer, 1_000, 0),
+  )
+
+  chain = List.filled_by(999, rule => Precedence { earlier: rule + 1, later: rule })
+  check(
+    "an example against 999 precedences",
+    1_000,
+    [first_wins],
+    chain,
+    answer => blames(answer, 1, 999),
+  )
+}
