@@ -6,12 +6,14 @@
 import bitset { BitSet }
 import ./constraint { Constraint }
 
-// A constraint is open until one of its leaders is placed, or it's waived.
+// A constraint is met once one of its leaders is placed.
+type State = open | met | waived
+
 pub type Placer {
-  constraints: [Constraint],
-  is_open: List<Bool>,
-  // For each rule, the constraints that it's a leader of.
-  led_by: List<List<Size>>,
+  pub readonly constraints: [Constraint],
+  states: List<State>,
+  // For each rule, the constraints that it's a leader of. Copies of the placer share this.
+  led_by: Frozen<List<List<Size>>>,
   // For each rule, how many times the open constraints name it as a follower.
   holds: List<Int>,
   // The rules that have no holds, and aren't placed yet.
@@ -19,13 +21,13 @@ pub type Placer {
   pub readonly order: List<Size>,
 }
 
-// Returns a placer that has placed all that it can, under the constraints that are in force.
-pub fn Placer.new(rule_count: Size, constraints: [Constraint], in_force: [Bool]) -> Placer {
-  holds = count_holds(rule_count, constraints, in_force)
+// Returns a placer that has placed all that it can.
+pub fn Placer.new(rule_count: Size, constraints: [Constraint]) -> Placer {
+  holds = count_holds(rule_count, constraints)
   var placer = Placer {
     constraints,
-    is_open: in_force,
-    led_by: index_leaders(rule_count, constraints, in_force),
+    states: List.filled(constraints.size, State.open),
+    led_by: Frozen.of(index_leaders(rule_count, constraints)),
     ready: without_holds(holds),
     holds,
     order: [],
@@ -39,7 +41,8 @@ pub fn Placer.is_complete(self) -> Bool { @order.size == @holds.size }
 
 // Gives up on a constraint, and places the rules that this frees.
 pub fn Placer.waive(edit self, id: Size) {
-  @close(id)
+  if @states[id] == :open { @release_followers(id) }
+  @states[id] = :waived
   @place_ready_rules()
 }
 
@@ -50,36 +53,34 @@ fn Placer.place_ready_rules(edit self) {
 fn Placer.place(edit self, rule: Size) {
   @ready.remove(rule)
   @order.push(rule)
-  for at in 0..@led_by[rule].size { @close(@led_by[rule][at]) }
+  for at in 0..@led_by[rule].size {
+    id = @led_by[rule][at]
+    if @states[id] == :open {
+      @release_followers(id)
+      @states[id] = :met
+    }
+  }
 }
 
-fn Placer.close(edit self, id: Size) {
-  if not @is_open[id] { return }
-  @is_open[id] = false
+fn Placer.release_followers(edit self, id: Size) {
   for rule in @constraints[id].followers {
     @holds[rule] -= 1
     if @holds[rule] == 0 { @ready.add(rule) }
   }
 }
 
-fn count_holds(rule_count: Size, constraints: [Constraint], in_force: [Bool]) -> List<Int> {
+fn count_holds(rule_count: Size, constraints: [Constraint]) -> List<Int> {
   var holds = List.filled(rule_count, 0)
-  for id, constraint in constraints {
-    if not in_force[id] { continue }
+  for constraint in constraints {
     for rule in constraint.followers { holds[rule] += 1 }
   }
 
   holds
 }
 
-fn index_leaders(
-  rule_count: Size,
-  constraints: [Constraint],
-  in_force: [Bool],
-) -> List<List<Size>> {
+fn index_leaders(rule_count: Size, constraints: [Constraint]) -> List<List<Size>> {
   var led_by = List.filled(rule_count, List<Size>())
   for id, constraint in constraints {
-    if not in_force[id] { continue }
     for rule in constraint.leaders { led_by[rule].push(id) }
   }
 

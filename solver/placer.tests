@@ -1,5 +1,5 @@
 fn placed(rule_count: Size, constraints: [Constraint]) -> List<Size> {
-  Placer.new(rule_count, constraints, List.filled(constraints.size, true)).order
+  Placer.new(rule_count, constraints).order
 }
 
 test "with no constraints, the rules stay in order" {
@@ -20,15 +20,15 @@ test "a follower waits for each of its constraints" {
   expect placed(4, constraints) == [1, 2, 3, 0]
 }
 
-test "rules that wait for each other are only placed if a constraint isn't in force" {
+test "rules that wait for each other are only placed once a constraint is waived" {
   constraints = [
     Constraint { leaders: [0], followers: [2] },
     Constraint { leaders: [2], followers: [0] },
   ]
 
-  stuck = Placer.new(3, constraints, [true, true])
-  expect stuck.order == [1] and not stuck.is_complete()
+  var placer = Placer.new(3, constraints)
+  expect placer.order == [1] and not placer.is_complete()
 
-  freed = Placer.new(3, constraints, [false, true])
-  expect freed.order == [1, 2, 0] and freed.is_complete()
+  placer.waive(0)
+  expect placer.order == [1, 2, 0] and placer.is_complete()
 }

@@ -7,22 +7,24 @@ import ./placer { Placer }
 pub type Solution = order(List<Size>) | conflict(List<Size>)
 
 pub fn solve(rule_count: Size, constraints: [Constraint]) -> Solution {
-  var in_force = List.filled(constraints.size, true)
-  var placer = Placer.new(rule_count, constraints, in_force)
-  if placer.is_complete() { return :order(placer.order) }
+  placer = Placer.new(rule_count, constraints)
+  if placer.is_complete() { :order(placer.order) } else { :conflict(find_conflict(placer)) }
+}
 
-  // Each constraint is waived in turn, and stays waived if the placer is still stuck without it.
-  // So the placer only has to start again for those that belong to the conflict.
-  var conflict = List<Size>()
-  for id in 0..constraints.size {
-    placer.waive(id)
-    if placer.is_complete() {
-      conflict.push(id)
-      placer = Placer.new(rule_count, constraints, in_force)
-    } else {
-      in_force[id] = false
-    }
+// Waives each constraint in turn. If that lets the placer finish, the constraint belongs to the
+// conflict, and otherwise it stays waived.
+fn find_conflict(take checkpoint: Placer) -> List<Size> {
+  var conflict = List<Size>(), trial = copy checkpoint, checkpoint_at = 0
+  for id in 0..checkpoint.constraints.size {
+    trial.waive(id)
+    if not trial.is_complete() { continue }
+    conflict.push(id)
+
+    // Few waivers have to be undone, so replaying the others is cheaper than a copy before each.
+    for spare in checkpoint_at..id { checkpoint.waive(spare) }
+    checkpoint_at = id + 1
+    trial = copy checkpoint
   }
 
-  :conflict(conflict)
+  conflict
 }
