@@ -5,3 +5,21 @@
 // For an example, the leaders are the rules that get it right, and the followers are those that
 // misjudge it. A fixed precedence has one of each.
 pub data Constraint { leaders: List<Size>, followers: List<Size> }
+
+// The order may be unfinished, and then this is about the followers that it has so far.
+pub spec fn Constraint.is_met_by(self, order: [Size]) -> Bool {
+  every at in 0..order.size {
+    if @followers.has(order[at]) {
+      any earlier in 0..at { @leaders.has(order[earlier]) }
+    }
+  }
+}
+
+// Whether this has each of the rules exactly once.
+pub spec fn is_order(order: [Size], rule_count: Int) -> Bool {
+  order.size == rule_count
+    and (every rule in order { rule < rule_count })
+    and every rule in 0..rule_count {
+      any placed in order { placed == rule }
+    }
+}

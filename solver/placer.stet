@@ -3,8 +3,10 @@
 // Placing a rule can only free other rules, so no choice ever has to be undone. If the placer gets
 // stuck, no order meets the constraints.
 
+part proofs/placer
+
 import bitset { BitSet }
-import ./constraint { Constraint }
+import ./constraint { Constraint, is_order }
 
 // A constraint is met once one of its leaders is placed.
 type State = open | met | waived
@@ -23,6 +25,10 @@ pub type Placer {
 
 // Returns a placer that has placed all that it can.
 pub fn Placer.new(rule_count: Size, constraints: [Constraint]) -> Placer {
+  claim result.is_valid() and result.is_at_rest()
+  claim result.rule_count() == rule_count and identical(result.constraints, constraints)
+  claim every id in 0..constraints.size { not result.is_waived(id) }
+
   holds = count_holds(rule_count, constraints)
   var placer = Placer {
     constraints,
@@ -33,6 +39,12 @@ pub fn Placer.new(rule_count: Size, constraints: [Constraint]) -> Placer {
     order: [],
   }
 
+  prove every rule in 0..rule_count {
+    placer.holds[rule] == holds_on(rule, constraints, placer.states, constraints.size)
+  } by {
+    holds_at_first(rule, constraints, placer.states, constraints.size)
+  }
+
   placer.place_ready_rules()
   placer
 }
@@ -41,53 +53,148 @@ pub fn Placer.is_complete(self) -> Bool { @order.size == @holds.size }
 
 // Gives up on a constraint, and places the rules that this frees.
 pub fn Placer.waive(edit self, id: Size) {
-  if @states[id] == :open { @release_followers(id) }
-  @states[id] = :waived
+  proved require @is_valid()
+  claim @is_valid() and @is_at_rest()
+  claim @rule_count() == (old self).rule_count() and identical(@constraints, old @constraints)
+  claim every other in 0..@constraints.size {
+    @is_waived(other) == (other == id or (old self).is_waived(other))
+  }
+
+  @close(id, :waived)
   @place_ready_rules()
 }
 
 fn Placer.place_ready_rules(edit self) {
-  while @ready.first_from(0) is some(rule) { @place(rule) }
+  proved require @is_valid()
+  claim @is_valid() and @is_at_rest() and @has_same_problem(old self)
+
+  while @ready.first_from(0) is some(rule) {
+    invariant @is_valid() and @has_same_problem(old self)
+
+    @place(rule)
+  }
 }
 
 fn Placer.place(edit self, rule: Size) {
+  proved require @is_valid() and @ready.has(rule)
+  claim @is_valid() and @has_same_problem(old self)
+  claim @order == old @order + [rule]
+
   @ready.remove(rule)
   @order.push(rule)
   for at in 0..@led_by[rule].size {
-    id = @led_by[rule][at]
-    if @states[id] == :open {
-      @release_followers(id)
-      @states[id] = :met
+    invariant @has_right_sizes() and @has_same_problem(old self)
+    invariant @has_right_holds() and @has_right_ready_rules()
+    invariant @has_placed_a_leader_where_met()
+    invariant every id in 0..@states.size {
+      if @states[id] == :open { (old @states)[id] == :open }
     }
+
+    invariant every done in 0..at { @states[@led_by[rule][done]] != :open }
+
+    id = @led_by[rule][at]
+    if @states[id] == :open { @close(id, :met) }
+  }
+}
+
+fn Placer.close(edit self, id: Size, state: State) {
+  proved require @has_right_sizes()
+    and @has_right_holds()
+    and @has_right_ready_rules()
+    and state != :open
+  claim @has_right_sizes() and @has_right_holds() and @has_right_ready_rules()
+  claim @states == (old @states).with_item_at(id, state)
+
+  if @states[id] == :open { @release_followers(id) }
+  @states[id] = state
+  prove every rule in 0..@holds.size {
+    @holds[rule] == holds_on(rule, @constraints, @states, @constraints.size)
+  } by {
+    holds_after_closing(rule, @constraints, old @states, @states, id, @constraints.size)
   }
 }
 
 fn Placer.release_followers(edit self, id: Size) {
-  for rule in @constraints[id].followers {
+  claim @holds.size == old @holds.size
+  claim every rule in 0..@holds.size {
+    @holds[rule] == (old @holds)[rule] - @constraints[id].followers.count_of(rule)
+  }
+
+  claim every rule: Size {
+    @ready.has(rule)
+      == ((old @ready).has(rule) or (rule < @holds.size and @holds[rule] <= 0 < (old @holds)[rule]))
+  }
+
+  for at, rule in @constraints[id].followers {
+    invariant every other in 0..@holds.size {
+      @holds[other] == (old @holds)[other] - @constraints[id].followers[..at].count_of(other)
+    }
+
+    invariant every other: Size {
+      @ready.has(other)
+        == ((old @ready).has(other)
+          or (other < @holds.size and @holds[other] <= 0 < (old @holds)[other]))
+    }
+
     @holds[rule] -= 1
     if @holds[rule] == 0 { @ready.add(rule) }
   }
 }
 
 fn count_holds(rule_count: Size, constraints: [Constraint]) -> List<Int> {
+  claim result.size == rule_count
+  claim every rule in 0..rule_count {
+    result[rule] == constraints.sum(each => each.followers.count_of(rule))
+  }
+
   var holds = List.filled(rule_count, 0)
-  for constraint in constraints {
-    for rule in constraint.followers { holds[rule] += 1 }
+  for id, constraint in constraints {
+    invariant every rule in 0..rule_count {
+      holds[rule] == constraints[..id].sum(each => each.followers.count_of(rule))
+    }
+
+    spec before = holds
+    for at, rule in constraint.followers {
+      invariant every other in 0..rule_count {
+        holds[other] == before[other] + constraint.followers[..at].count_of(other)
+      }
+
+      holds[rule] += 1
+    }
   }
 
   holds
 }
 
 fn index_leaders(rule_count: Size, constraints: [Constraint]) -> List<List<Size>> {
+  claim result.size == rule_count and is_leader_index(result, constraints)
+
   var led_by = List.filled(rule_count, List<Size>())
   for id, constraint in constraints {
-    for rule in constraint.leaders { led_by[rule].push(id) }
+    invariant is_leader_index(led_by, constraints[..id])
+
+    spec before = led_by
+    for at, rule in constraint.leaders {
+      invariant every leader: Size {
+        every other: Size {
+          if leader < rule_count {
+            led_by[leader].has(other)
+              == (before[leader].has(other)
+                or (other == id and constraint.leaders[..at].has(leader)))
+          }
+        }
+      }
+
+      led_by[rule].push(id)
+    }
   }
 
   led_by
 }
 
 fn without_holds(holds: [Int]) -> BitSet {
+  claim every rule: Size { result.has(rule) == (rule < holds.size and holds[rule] == 0) }
+
   var rules = BitSet.new()
   for rule, count in holds {
     if count == 0 { rules.add(rule) }

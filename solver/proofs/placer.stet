@@ -1,0 +1,135 @@
+// What a placer keeps true, and the lemmas that show it. None of this is compiled.
+
+part of placer
+
+pub spec fn Placer.rule_count(self) -> Int { @holds.size }
+
+pub spec fn Placer.is_waived(self, id: Int) -> Bool {
+  0 <= id < @states.size and @states[id] == :waived
+}
+
+// It has placed all that it can.
+pub spec fn Placer.is_at_rest(self) -> Bool {
+  every rule: Size { not @ready.has(rule) }
+}
+
+pub spec fn Placer.is_valid(self) -> Bool {
+  @has_right_sizes()
+    and is_leader_index(@led_by, @constraints)
+    and @has_right_holds()
+    and @has_right_ready_rules()
+    and @order.all_distinct(rule => Int(rule))
+    and @has_placed_a_leader_where_met()
+    and @has_placed_no_leader_where_open()
+    and @has_broken_only_waived_constraints()
+}
+
+pub proof fn complete_order_is_right(placer: Placer) {
+  require placer.is_valid(), placer.is_complete()
+  claim is_order(placer.order, placer.rule_count())
+  claim every id, constraint in placer.constraints {
+    placer.is_waived(id) or constraint.is_met_by(placer.order)
+  }
+
+  pigeonhole_in_range(placer.order, rule => Int(rule), 0, placer.rule_count())
+}
+
+spec fn Placer.has_right_sizes(self) -> Bool {
+  @states.size == @constraints.size and @led_by.size == @holds.size
+}
+
+spec fn is_leader_index(led_by: [List<Size>], constraints: [Constraint]) -> Bool {
+  every rule: Size {
+    every id: Size {
+      if rule < led_by.size {
+        led_by[rule].has(id) == (id < constraints.size and constraints[id].leaders.has(rule))
+      }
+    }
+  }
+}
+
+spec fn Placer.has_right_holds(self) -> Bool {
+  every rule in 0..@holds.size {
+    @holds[rule] == holds_on(rule, @constraints, @states, @constraints.size)
+  }
+}
+
+spec fn Placer.has_right_ready_rules(self) -> Bool {
+  (every rule in @order { rule < @holds.size and @holds[rule] == 0 }) and every rule: Size {
+    @ready.has(rule) == (rule < @holds.size and @holds[rule] == 0 and not @order.has(rule))
+  }
+}
+
+spec fn Placer.has_placed_a_leader_where_met(self) -> Bool {
+  every id in 0..@constraints.size {
+    if @states[id] == :met {
+      any rule in @order { @constraints[id].leaders.has(rule) }
+    }
+  }
+}
+
+spec fn Placer.has_placed_no_leader_where_open(self) -> Bool {
+  every id in 0..@constraints.size {
+    if @states[id] == :open {
+      every rule in @order { not @constraints[id].leaders.has(rule) }
+    }
+  }
+}
+
+spec fn Placer.has_broken_only_waived_constraints(self) -> Bool {
+  every id in 0..@constraints.size { @is_waived(id) or @constraints[id].is_met_by(@order) }
+}
+
+// The two have the same rules and constraints, and have waived the same ones.
+spec fn Placer.has_same_problem(self, other: Placer) -> Bool {
+  @rule_count() == other.rule_count()
+    and identical(@constraints, other.constraints)
+    and every id in 0..@constraints.size { @is_waived(id) == other.is_waived(id) }
+}
+
+// How many times the open constraints before `end` name this rule as a follower.
+spec fn holds_on(rule: Size, constraints: [Constraint], states: [State], end: Int) -> Int {
+  claim result >= 0
+  claim if end <= constraints.size and end <= states.size {
+    (result > 0) == any id in 0..end { states[id] == :open and constraints[id].followers.has(rule) }
+  }
+
+  if end <= 0 or end > constraints.size or end > states.size { return 0 }
+  last = if states[end - 1] == :open { constraints[end - 1].followers.count_of(rule) } else { 0 }
+  holds_on(rule, constraints, states, end - 1) + last
+}
+
+proof fn holds_at_first(rule: Size, constraints: [Constraint], states: [State], end: Int) {
+  require 0 <= end <= constraints.size, states.size == constraints.size
+  require every state in states { state == :open }
+  claim holds_on(rule, constraints, states, end)
+    == constraints[..end].sum(each => each.followers.count_of(rule))
+
+  if end > 0 { holds_at_first(rule, constraints, states, end - 1) }
+}
+
+proof fn holds_after_closing(
+  rule: Size,
+  constraints: [Constraint],
+  before: [State],
+  after: [State],
+  id: Int,
+  end: Int,
+) {
+  require 0 <= end <= constraints.size, before.size == constraints.size, after.size == before.size
+  require 0 <= id < before.size, after[id] != :open
+  require every other in 0..before.size { other == id or after[other] == before[other] }
+
+  spec released = if id < end and before[id] == :open {
+    constraints[id].followers.count_of(rule)
+  } else {
+    0
+  }
+
+  claim holds_on(rule, constraints, after, end)
+    == holds_on(rule, constraints, before, end) - released
+
+  if end > 0 {
+    holds_after_closing(rule, constraints, before, after, id, end - 1)
+  }
+}
