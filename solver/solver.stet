@@ -1,7 +1,9 @@
 // Finds an order that meets every constraint, or a minimal set of them that no order meets.
 
+part proofs/solver
+
 import ./constraint { Constraint, is_order }
-import ./placer { Placer, complete_order_is_right }
+import ./placer { Placer, complete_order_is_right, stuck_means_no_order }
 
 // A conflict lists positions in the constraints, in ascending order.
 pub type Solution = order(List<Size>) | conflict(List<Size>)
@@ -10,6 +12,8 @@ pub fn solve(rule_count: Size, constraints: [Constraint]) -> Solution {
   claim if result is :order(order) {
     is_order(order, rule_count) and every constraint in constraints { constraint.is_met_by(order) }
   }
+
+  claim if result is :conflict(ids) { is_minimal_conflict(ids, rule_count, constraints) }
 
   placer = Placer.new(rule_count, constraints)
   if not placer.is_complete() { return :conflict(find_conflict(placer)) }
@@ -20,19 +24,38 @@ pub fn solve(rule_count: Size, constraints: [Constraint]) -> Solution {
 // Waives each constraint in turn. If that lets the placer finish, the constraint belongs to the
 // conflict, and otherwise it stays waived.
 fn find_conflict(take checkpoint: Placer) -> List<Size> {
-  proved require checkpoint.is_valid()
+  spec rule_count = (old checkpoint).rule_count()
+  spec constraints = (old checkpoint).constraints
 
+  proved require checkpoint.is_valid() and checkpoint.is_at_rest() and not checkpoint.is_complete()
+  proved require has_waived_the_rest(checkpoint, [], 0)
+  claim is_minimal_conflict(result, rule_count, constraints)
+
+  proof stuck_means_conflict(checkpoint, [], 0)
   var conflict = List<Size>(), trial = copy checkpoint, checkpoint_at = 0
   for id in 0..checkpoint.constraints.size {
-    invariant trial.is_valid() and checkpoint.is_valid()
+    invariant checkpoint_at <= id and every member in conflict { member < checkpoint_at }
+    invariant is_working_on(trial, rule_count, constraints)
+      and has_waived_the_rest(trial, conflict, id)
+    invariant is_working_on(checkpoint, rule_count, constraints)
+      and has_waived_the_rest(checkpoint, conflict, checkpoint_at)
+    invariant not can_meet(conflict, id, rule_count, constraints)
+    invariant needs_each(conflict, rule_count, constraints)
 
     trial.waive(id)
-    if not trial.is_complete() { continue }
+    if not trial.is_complete() {
+      proof stuck_means_conflict(trial, conflict, id + 1)
+      continue
+    }
+
+    proof complete_means_no_conflict(trial, conflict, id + 1)
+    proof one_more_is_needed(conflict, id, rule_count, constraints)
     conflict.push(id)
 
     // Few waivers have to be undone, so replaying the others is cheaper than a copy before each.
     for spare in checkpoint_at..id {
-      invariant checkpoint.is_valid()
+      invariant is_working_on(checkpoint, rule_count, constraints)
+        and has_waived_the_rest(checkpoint, conflict, spare)
 
       checkpoint.waive(spare)
     }
@@ -42,4 +65,31 @@ fn find_conflict(take checkpoint: Placer) -> List<Size> {
   }
 
   conflict
+}
+
+pub spec fn is_minimal_conflict(ids: [Size], rule_count: Int, constraints: [Constraint]) -> Bool {
+  (every id in ids { id < constraints.size })
+    and not can_meet(ids, constraints.size, rule_count, constraints)
+    and needs_each(ids, rule_count, constraints)
+}
+
+// Without any one member, some order meets the members before it and every constraint after it.
+pub spec fn needs_each(ids: [Size], rule_count: Int, constraints: [Constraint]) -> Bool {
+  every at, id in ids {
+    (every earlier in 0..at { ids[earlier] < id })
+      and can_meet(ids[..at], id + 1, rule_count, constraints)
+  }
+}
+
+pub spec fn can_meet(ids: [Size], from: Int, rule_count: Int, constraints: [Constraint]) -> Bool {
+  any order: List<Size> {
+    is_order(order, rule_count) and meets(order, ids, from, constraints)
+  }
+}
+
+// The order meets the listed constraints, and all of those at `from` or later.
+pub spec fn meets(order: [Size], ids: [Size], from: Int, constraints: [Constraint]) -> Bool {
+  every id, constraint in constraints {
+    if id >= from or (any member in ids { member == id }) { constraint.is_met_by(order) }
+  }
 }

@@ -8,6 +8,11 @@ pub spec fn Placer.is_waived(self, id: Int) -> Bool {
   0 <= id < @states.size and @states[id] == :waived
 }
 
+// The order meets each constraint that hasn't been waived.
+pub spec fn Placer.allows(self, order: [Size]) -> Bool {
+  every id, constraint in @constraints { @is_waived(id) or constraint.is_met_by(order) }
+}
+
 // It has placed all that it can.
 pub spec fn Placer.is_at_rest(self) -> Bool {
   every rule: Size { not @ready.has(rule) }
@@ -21,17 +26,54 @@ pub spec fn Placer.is_valid(self) -> Bool {
     and @order.all_distinct(rule => Int(rule))
     and @has_placed_a_leader_where_met()
     and @has_placed_no_leader_where_open()
-    and @has_broken_only_waived_constraints()
+    and @allows(@order)
 }
 
 pub proof fn complete_order_is_right(placer: Placer) {
   require placer.is_valid(), placer.is_complete()
   claim is_order(placer.order, placer.rule_count())
-  claim every id, constraint in placer.constraints {
-    placer.is_waived(id) or constraint.is_met_by(placer.order)
-  }
+  claim placer.allows(placer.order)
 
   pigeonhole_in_range(placer.order, rule => Int(rule), 0, placer.rule_count())
+}
+
+pub proof fn stuck_means_no_order(placer: Placer, order: [Size]) {
+  require placer.is_valid(), placer.is_at_rest(), not placer.is_complete()
+  claim not (is_order(order, placer.rule_count()) and placer.allows(order))
+
+  pigeonhole_in_range(placer.order, rule => Int(rule), 0, placer.rule_count())
+  if is_order(order, placer.rule_count()) and placer.allows(order) {
+    has_placed_start_of(placer, order, order.size)
+    prove every rule in 0..placer.rule_count() { placer.order.map(each => Int(each)).has(rule) }
+    pigeonhole(
+      range_list(0, placer.rule_count()),
+      rule => rule,
+      placer.order.map(each => Int(each)),
+    )
+  }
+}
+
+// In an order that works, each rule is freed by those above it, so a placer gets to all of them.
+proof fn has_placed_start_of(placer: Placer, order: [Size], end: Int) {
+  require placer.is_valid(), placer.is_at_rest()
+  require is_order(order, placer.rule_count()), placer.allows(order), 0 <= end <= order.size
+  claim every at in 0..end { placer.order.has(order[at]) }
+
+  if end > 0 {
+    has_placed_start_of(placer, order, end - 1)
+    next_rule_is_free(placer, order, end - 1)
+    prove not placer.ready.has(order[end - 1])
+  }
+}
+
+proof fn next_rule_is_free(placer: Placer, order: [Size], next: Int) {
+  require placer.is_valid(), placer.allows(order), 0 <= next < order.size
+  require order[next] < placer.rule_count(), every at in 0..next { placer.order.has(order[at]) }
+  claim placer.holds[order[next]] == 0
+
+  prove every id, constraint in placer.constraints {
+    if placer.states[id] == :open { not constraint.followers.has(order[next]) }
+  }
 }
 
 spec fn Placer.has_right_sizes(self) -> Bool {
@@ -74,10 +116,6 @@ spec fn Placer.has_placed_no_leader_where_open(self) -> Bool {
       every rule in @order { not @constraints[id].leaders.has(rule) }
     }
   }
-}
-
-spec fn Placer.has_broken_only_waived_constraints(self) -> Bool {
-  every id in 0..@constraints.size { @is_waived(id) or @constraints[id].is_met_by(@order) }
 }
 
 // The two have the same rules and constraints, and have waived the same ones.

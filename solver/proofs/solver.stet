@@ -1,0 +1,44 @@
+// Why the search for a conflict finds a minimal one. None of this is compiled.
+
+part of solver
+
+spec fn is_working_on(placer: Placer, rule_count: Int, constraints: [Constraint]) -> Bool {
+  placer.is_valid()
+    and placer.rule_count() == rule_count
+    and identical(placer.constraints, constraints)
+}
+
+// It has waived just the constraints before `end` that aren't in `kept`.
+spec fn has_waived_the_rest(placer: Placer, kept: [Size], end: Int) -> Bool {
+  every id in 0..placer.constraints.size {
+    placer.is_waived(id) == (id < end and every member in kept { member != id })
+  }
+}
+
+proof fn stuck_means_conflict(placer: Placer, kept: [Size], end: Int) {
+  require placer.is_valid(), placer.is_at_rest(), not placer.is_complete()
+  require has_waived_the_rest(placer, kept, end)
+  claim not can_meet(kept, end, placer.rule_count(), placer.constraints)
+
+  prove every order: List<Size> {
+    not (is_order(order, placer.rule_count()) and meets(order, kept, end, placer.constraints))
+  } by {
+    stuck_means_no_order(placer, order)
+  }
+}
+
+proof fn complete_means_no_conflict(placer: Placer, kept: [Size], end: Int) {
+  require placer.is_valid(), placer.is_complete(), has_waived_the_rest(placer, kept, end)
+  claim can_meet(kept, end, placer.rule_count(), placer.constraints)
+
+  complete_order_is_right(placer)
+  prove meets(placer.order, kept, end, placer.constraints)
+}
+
+proof fn one_more_is_needed(ids: [Size], id: Size, rule_count: Int, constraints: [Constraint]) {
+  require needs_each(ids, rule_count, constraints), every member in ids { member < id }
+  require can_meet(ids, id + 1, rule_count, constraints)
+  claim needs_each(ids + [id], rule_count, constraints)
+
+  prove every at in 0..=ids.size { (ids + [id])[..at] == ids[..at] }
+}
