@@ -15,6 +15,12 @@ pub spec fn Constraint.is_met_by(self, order: [Size]) -> Bool {
   }
 }
 
+pub spec fn Constraint.is_already_met(self) -> Bool {
+  every follower in @followers {
+    any leader in @leaders { leader < follower }
+  }
+}
+
 // Whether this has each of the rules exactly once.
 pub spec fn is_order(order: [Size], rule_count: Int) -> Bool {
   order.size == rule_count

@@ -76,10 +76,11 @@ fn Placer.place_ready_rules(edit self) {
 }
 
 fn Placer.place(edit self, rule: Size) {
-  proved require @is_valid() and @ready.has(rule)
+  proved require @is_valid() and @ready.first_from(0) == rule
   claim @is_valid() and @has_same_problem(old self)
   claim @order == old @order + [rule]
 
+  proof no_rule_is_passed_over(self, rule)
   @ready.remove(rule)
   @order.push(rule)
   for at in 0..@led_by[rule].size {

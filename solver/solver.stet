@@ -13,6 +13,11 @@ pub fn solve(rule_count: Size, constraints: [Constraint]) -> Solution {
     is_order(order, rule_count) and every constraint in constraints { constraint.is_met_by(order) }
   }
 
+  claim if result is :order(order)
+      and every constraint in constraints { constraint.is_already_met() } {
+    every at, rule in order { rule == at }
+  }
+
   claim if result is :conflict(ids) { is_minimal_conflict(ids, rule_count, constraints) }
 
   placer = Placer.new(rule_count, constraints)

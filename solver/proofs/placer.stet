@@ -27,6 +27,7 @@ pub spec fn Placer.is_valid(self) -> Bool {
     and @has_placed_a_leader_where_met()
     and @has_placed_no_leader_where_open()
     and @allows(@order)
+    and @has_kept_an_order_that_works()
 }
 
 pub proof fn complete_order_is_right(placer: Placer) {
@@ -76,6 +77,27 @@ proof fn next_rule_is_free(placer: Placer, order: [Size], next: Int) {
   }
 }
 
+proof fn no_rule_is_passed_over(placer: Placer, first_ready: Size) {
+  require placer.is_valid(), placer.ready.first_from(0) == first_ready
+
+  spec is_in_order = every constraint in placer.constraints { constraint.is_already_met() }
+  claim if is_in_order { first_ready == placer.order.size }
+
+  if is_in_order {
+    prove if first_ready < placer.order.size { placer.order[first_ready] == first_ready }
+    next = Size(placer.order.size)
+    prove every rule in 0..next { placer.order[rule] == rule }
+    prove every id, constraint in placer.constraints {
+      if placer.states[id] == :open {
+        every leader in constraint.leaders { leader >= next or placer.order[leader] != leader }
+      }
+    }
+
+    prove placer.holds[next] == 0
+    prove placer.ready.has(next)
+  }
+}
+
 spec fn Placer.has_right_sizes(self) -> Bool {
   @states.size == @constraints.size and @led_by.size == @holds.size
 }
@@ -115,6 +137,12 @@ spec fn Placer.has_placed_no_leader_where_open(self) -> Bool {
     if @states[id] == :open {
       every rule in @order { not @constraints[id].leaders.has(rule) }
     }
+  }
+}
+
+spec fn Placer.has_kept_an_order_that_works(self) -> Bool {
+  if every constraint in @constraints { constraint.is_already_met() } {
+    every at, rule in @order { rule == at }
   }
 }
 
