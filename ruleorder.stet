@@ -5,7 +5,9 @@
 
 pub module
 
-import ./solver/constraint { Constraint }
+part definitions, proofs/ruleorder
+
+import ./solver/constraint { Constraint, is_order }
 import ./solver/delays { find_delays }
 import ./solver/solver
 
@@ -74,14 +76,22 @@ pub fn reorder<Condition: Owned + Copy, Input, Outcome: Owned + Copy + Equal, E>
   matches: fn(Condition, Input) -> Bool fails E,
   fallback: Outcome? = none,
 ) -> Answer<Condition, Outcome> fails PrecedenceError | E {
+  spec trials = examples.map(example => trial_of(example, rules, matches, fallback))
+
+  // An order has each rule once, gets every example right and honors every precedence.
+  claim if succeeds and result is :ordered(found) {
+    works(found.order, rules.size, trials, precedences)
+      and identical(found.rules, found.order.map(rule => rules[rule]))
+  }
+
   fixed = fixed_constraints(precedences, rules.size)
   var constraints = List<Constraint>()
   for id, example in examples {
-    constraint = constraint_for(example, rules, matches)
-    gets_fallback = constraint.followers.is_empty() and fallback == example.approved
-    if constraint.leaders.is_empty() and not gets_fallback {
-      return :contradiction(Contradiction { examples: [id], precedences: [] })
-    }
+    invariant constraints.size == id
+    invariant every done in 0..id { stands_for(constraints[done], trials[done]) }
+
+    constraint = constraint_for(example, rules, matches, fallback)
+      else return :contradiction(Contradiction { examples: [id], precedences: [] })
 
     constraints.push(constraint)
   }
@@ -89,7 +99,10 @@ pub fn reorder<Condition: Owned + Copy, Input, Outcome: Owned + Copy + Equal, E>
   // These go last, so that all of them are in force while the solver decides which examples to
   // keep.
   constraints.append(fixed)
-  match solver.solve(rules.size, constraints) {
+  prove is_translation(constraints, rules.size, trials, precedences)
+  solution = solver.solve(rules.size, constraints)
+  proof solution_carries_over(solution, constraints, rules.size, trials, precedences)
+  match solution {
     :order(order) => :ordered(Ordering {
       rules: order.map(rule => rules[rule]),
       moves: find_moves(order, constraints, examples.size),
@@ -104,8 +117,13 @@ pub fn reorder<Condition: Owned + Copy, Input, Outcome: Owned + Copy + Equal, E>
 
 fn fixed_constraints(precedences: [Precedence], rule_count: Size) -> List<Constraint>
     fails PrecedenceError {
+  claim if succeeds { is_translation(result, rule_count, [], precedences) }
+
   var constraints = List<Constraint>()
   for id, precedence in precedences {
+    invariant constraints.size == id
+    invariant every done in 0..id { enforces(constraints[done], precedences[done], rule_count) }
+
     Precedence { earlier, later } = precedence
     if not (0 <= earlier < rule_count and 0 <= later < rule_count) { fail :unknown_rule(id) }
     constraints.push(Constraint { leaders: [earlier], followers: [later] })
@@ -115,18 +133,35 @@ fn fixed_constraints(precedences: [Precedence], rule_count: Size) -> List<Constr
   constraints
 }
 
+// Returns none if no order could get the example right.
 fn constraint_for<Condition, Input, Outcome: Equal, E>(
   example: Example<Input, Outcome>,
   rules: [Rule<Condition, Outcome>],
   matches: fn(Condition, Input) -> Bool fails E,
-) -> Constraint fails E {
+  fallback: Outcome?,
+) -> Constraint? fails E {
+  spec trial = trial_of(example, rules, matches, fallback)
+
+  claim if succeeds {
+    if result is some(constraint) { stands_for(constraint, trial) } else { is_hopeless(trial) }
+  }
+
   var leaders = List<Size>(), followers = List<Size>()
   for at, rule in rules {
+    invariant lists_verdicts(leaders, :right, trial, at)
+      and lists_verdicts(followers, :wrong, trial, at)
+
     if not matches(rule.condition, example.input) { continue }
     if rule.outcome == example.approved { leaders.push(at) } else { followers.push(at) }
   }
 
-  Constraint { leaders, followers }
+  proof verdicts_decide(Constraint { leaders, followers }, trial)
+  fallback_is_right = followers.is_empty() and fallback == example.approved
+  if leaders.is_empty() and not fallback_is_right {
+    none
+  } else {
+    Constraint { leaders, followers }
+  }
 }
 
 fn find_moves(order: [Size], constraints: [Constraint], example_count: Size) -> List<Move> {

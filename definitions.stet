@@ -1,0 +1,46 @@
+// The terms that the claims on `reorder` use. None of this is compiled.
+
+part of ruleorder
+
+type Verdict = no_match | right | wrong
+
+// How each rule would judge one example, and whether the fallback is its approved outcome.
+spec data Trial { verdicts: List<Verdict>, fallback_is_right: Bool }
+
+spec fn trial_of<Condition, Input, Outcome: Equal>(
+  example: Example<Input, Outcome>,
+  rules: [Rule<Condition, Outcome>],
+  matches: fn(Condition, Input) -> Bool,
+  fallback: Outcome?,
+) -> Trial {
+  verdicts = rules.map(rule => {
+    if not matches(rule.condition, example.input) { return Verdict.no_match }
+    if rule.outcome == example.approved { Verdict.right } else { Verdict.wrong }
+  })
+
+  Trial { verdicts, fallback_is_right: fallback == example.approved }
+}
+
+spec fn Trial.verdict(self, rule: Size) -> Verdict { @verdicts.get(rule) else :no_match }
+
+// The first rule that matches is right. If none matches, the fallback is.
+spec fn gets_right(order: [Size], trial: Trial) -> Bool {
+  first =
+    order.find_where(rule => trial.verdict(rule) != :no_match) else return trial.fallback_is_right
+  trial.verdict(order[first]) == :right
+}
+
+// The later rule is in the order, and never without the earlier one somewhere above it.
+spec fn honors(order: [Size], precedence: Precedence) -> Bool {
+  (any rule in order { rule == precedence.later }) and every at, rule in order {
+    if rule == precedence.later {
+      any above in 0..at { order[above] == precedence.earlier }
+    }
+  }
+}
+
+spec fn works(order: [Size], rule_count: Int, trials: [Trial], precedences: [Precedence]) -> Bool {
+  is_order(order, rule_count)
+    and (every trial in trials { gets_right(order, trial) })
+    and every precedence in precedences { honors(order, precedence) }
+}
