@@ -44,3 +44,42 @@ spec fn works(order: [Size], rule_count: Int, trials: [Trial], precedences: [Pre
     and (every trial in trials { gets_right(order, trial) })
     and every precedence in precedences { honors(order, precedence) }
 }
+
+// Some order honors every precedence, and gets each example in the group right.
+spec fn can_satisfy(
+  group: [Size],
+  rule_count: Int,
+  trials: [Trial],
+  precedences: [Precedence],
+) -> Bool {
+  any order: List<Size> { satisfies(order, group, rule_count, trials, precedences) }
+}
+
+spec fn satisfies(
+  order: [Size],
+  group: [Size],
+  rule_count: Int,
+  trials: [Trial],
+  precedences: [Precedence],
+) -> Bool {
+  works(order, rule_count, [], precedences)
+    and every id in group { id < trials.size and gets_right(order, trials[id]) }
+}
+
+spec fn can_honor(rule_count: Int, precedences: [Precedence]) -> Bool {
+  any order: List<Size> { works(order, rule_count, [], precedences) }
+}
+
+// No order satisfies the group, but some order does if any one of its examples is removed.
+spec fn is_minimal_contradiction(
+  group: [Size],
+  rule_count: Int,
+  trials: [Trial],
+  precedences: [Precedence],
+) -> Bool {
+  (every id in group { id < trials.size })
+    and not can_satisfy(group, rule_count, trials, precedences)
+    and every at in 0..group.size {
+      can_satisfy(group.without(at), rule_count, trials, precedences)
+    }
+}

@@ -84,14 +84,24 @@ pub fn reorder<Condition: Owned + Copy, Input, Outcome: Owned + Copy + Equal, E>
       and identical(found.rules, found.order.map(rule => rules[rule]))
   }
 
+  // A contradiction is real, and disappears if any one of its examples is removed.
+  claim if succeeds and result is :contradiction(found) {
+    is_minimal_contradiction(found.examples, rules.size, trials, precedences)
+  }
+
+  // The precedences are refused just when no order could honor them.
+  claim fails == not can_honor(rules.size, precedences)
+
   fixed = fixed_constraints(precedences, rules.size)
   var constraints = List<Constraint>()
   for id, example in examples {
     invariant constraints.size == id
     invariant every done in 0..id { stands_for(constraints[done], trials[done]) }
 
-    constraint = constraint_for(example, rules, matches, fallback)
-      else return :contradiction(Contradiction { examples: [id], precedences: [] })
+    constraint = constraint_for(example, rules, matches, fallback) else {
+      proof hopeless_example_is_minimal(id, rules.size, trials, precedences)
+      return :contradiction(Contradiction { examples: [id], precedences: [] })
+    }
 
     constraints.push(constraint)
   }
@@ -118,6 +128,7 @@ pub fn reorder<Condition: Owned + Copy, Input, Outcome: Owned + Copy + Equal, E>
 fn fixed_constraints(precedences: [Precedence], rule_count: Size) -> List<Constraint>
     fails PrecedenceError {
   claim if succeeds { is_translation(result, rule_count, [], precedences) }
+  claim fails == not can_honor(rule_count, precedences)
 
   var constraints = List<Constraint>()
   for id, precedence in precedences {
@@ -129,7 +140,9 @@ fn fixed_constraints(precedences: [Precedence], rule_count: Size) -> List<Constr
     constraints.push(Constraint { leaders: [earlier], followers: [later] })
   }
 
-  if solver.solve(rule_count, constraints) is :conflict(ids) { fail :circular(ids) }
+  solution = solver.solve(rule_count, constraints)
+  proof solution_decides_precedences(solution, constraints, rule_count, precedences)
+  if solution is :conflict(ids) { fail :circular(ids) }
   constraints
 }
 

@@ -9,16 +9,11 @@ import ./placer { Placer, complete_order_is_right, stuck_means_no_order }
 pub type Solution = order(List<Size>) | conflict(List<Size>)
 
 pub fn solve(rule_count: Size, constraints: [Constraint]) -> Solution {
-  claim if result is :order(order) {
-    is_order(order, rule_count) and every constraint in constraints { constraint.is_met_by(order) }
-  }
-
+  claim result.is_right(rule_count, constraints)
   claim if result is :order(order)
       and every constraint in constraints { constraint.is_already_met() } {
     every at, rule in order { rule == at }
   }
-
-  claim if result is :conflict(ids) { is_minimal_conflict(ids, rule_count, constraints) }
 
   placer = Placer.new(rule_count, constraints)
   if not placer.is_complete() { return :conflict(find_conflict(placer)) }
@@ -70,6 +65,16 @@ fn find_conflict(take checkpoint: Placer) -> List<Size> {
   }
 
   conflict
+}
+
+// The claims above are written in terms of these definitions, which are never compiled.
+
+pub spec fn Solution.is_right(self, rule_count: Int, constraints: [Constraint]) -> Bool {
+  match self {
+    :order(order) => is_order(order, rule_count)
+      and every constraint in constraints { constraint.is_met_by(order) }
+    :conflict(ids) => is_minimal_conflict(ids, rule_count, constraints)
+  }
 }
 
 pub spec fn is_minimal_conflict(ids: [Size], rule_count: Int, constraints: [Constraint]) -> Bool {
