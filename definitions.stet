@@ -45,6 +45,16 @@ spec fn works(order: [Size], rule_count: Int, trials: [Trial], precedences: [Pre
     and every precedence in precedences { honors(order, precedence) }
 }
 
+spec fn is_unchanged(order: [Size]) -> Bool {
+  every at, rule in order { rule == at }
+}
+
+spec fn already_works(rule_count: Int, trials: [Trial], precedences: [Precedence]) -> Bool {
+  any order: List<Size> {
+    is_unchanged(order) and works(order, rule_count, trials, precedences)
+  }
+}
+
 // Some order honors every precedence, and gets each example in the group right.
 spec fn can_satisfy(
   group: [Size],

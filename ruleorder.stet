@@ -84,6 +84,11 @@ pub fn reorder<Condition: Owned + Copy, Input, Outcome: Owned + Copy + Equal, E>
       and identical(found.rules, found.order.map(rule => rules[rule]))
   }
 
+  // An order that already works is left unchanged.
+  claim if already_works(rules.size, trials, precedences) {
+    succeeds and result is :ordered(found) and is_unchanged(found.order)
+  }
+
   // A contradiction is real, and disappears if any one of its examples is removed.
   claim if succeeds and result is :contradiction(found) {
     is_minimal_contradiction(found.examples, rules.size, trials, precedences)
@@ -91,7 +96,9 @@ pub fn reorder<Condition: Owned + Copy, Input, Outcome: Owned + Copy + Equal, E>
 
   // The precedences are refused just when no order could honor them.
   claim fails == not can_honor(rules.size, precedences)
+  claim terminates
 
+  proof working_order_satisfies_all(rules.size, trials, precedences)
   fixed = fixed_constraints(precedences, rules.size)
   var constraints = List<Constraint>()
   for id, example in examples {
@@ -109,7 +116,7 @@ pub fn reorder<Condition: Owned + Copy, Input, Outcome: Owned + Copy + Equal, E>
   // These go last, so that all of them are in force while the solver decides which examples to
   // keep.
   constraints.append(fixed)
-  prove is_translation(constraints, rules.size, trials, precedences)
+  proof working_order_carries_over(constraints, rules.size, trials, precedences)
   solution = solver.solve(rules.size, constraints)
   proof solution_carries_over(solution, constraints, rules.size, trials, precedences)
   match solution {

@@ -20,7 +20,7 @@ spec fn has_a_chance(constraint: Constraint, trial: Trial) -> Bool {
 }
 
 spec fn stands_for(constraint: Constraint, trial: Trial) -> Bool {
-  every order: List<Size> {
+  (every rule in constraint.followers { rule < trial.verdicts.size }) and every order: List<Size> {
     if is_order(order, trial.verdicts.size) {
       constraint.is_met_by(order) == gets_right(order, trial)
     }
@@ -239,4 +239,47 @@ proof fn hopeless_example_is_minimal(
   claim is_minimal_contradiction([id], rule_count, trials, precedences)
 
   prove can_satisfy([], rule_count, trials, precedences)
+}
+
+proof fn working_order_satisfies_all(rule_count: Int, trials: [Trial], precedences: [Precedence]) {
+  claim if already_works(rule_count, trials, precedences) {
+    can_honor(rule_count, precedences) and every group: List<Size> {
+      not is_minimal_contradiction(group, rule_count, trials, precedences)
+    }
+  }
+}
+
+proof fn working_order_carries_over(
+  constraints: [Constraint],
+  rule_count: Int,
+  trials: [Trial],
+  precedences: [Precedence],
+) {
+  require is_translation(constraints, rule_count, trials, precedences)
+  claim if already_works(rule_count, trials, precedences) {
+    every constraint in constraints { constraint.is_already_met() }
+  }
+
+  prove every order: List<Size> {
+    if is_unchanged(order) and works(order, rule_count, trials, precedences) {
+      every constraint in constraints { constraint.is_already_met() }
+    }
+  } by {
+    order_carries_over(order, constraints, rule_count, trials, precedences)
+    prove every id, constraint in constraints { constraint.is_already_met() } by {
+      prove if id >= trials.size {
+        enforces(constraint, precedences[id - trials.size], rule_count)
+      }
+
+      met_by_the_current_order(constraint, order)
+    }
+  }
+}
+
+proof fn met_by_the_current_order(constraint: Constraint, order: [Size]) {
+  require is_unchanged(order), constraint.is_met_by(order)
+  require every rule in constraint.followers { rule < order.size }
+  claim constraint.is_already_met()
+
+  prove every rule in constraint.followers { order[rule] == rule }
 }

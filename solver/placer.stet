@@ -70,8 +70,10 @@ fn Placer.place_ready_rules(edit self) {
 
   while @ready.first_from(0) is some(rule) {
     invariant @is_valid() and @has_same_problem(old self)
+    decreases @holds.size - @order.size
 
     @place(rule)
+    proof pigeonhole_in_range(@order, placed => Int(placed), 0, @holds.size)
   }
 }
 
