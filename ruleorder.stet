@@ -102,13 +102,12 @@ pub fn reorder<Condition: Owned + Copy, Input, Outcome: Owned + Copy + Equal, E>
   fixed = fixed_constraints(precedences, rules.size)
   var constraints = List<Constraint>()
   for id, example in examples {
+    // An order meets one of these constraints just when it gets that example right.
     invariant constraints.size == id
-    invariant every done in 0..id { stands_for(constraints[done], trials[done]) }
+      and every done in 0..id { stands_for(constraints[done], trials[done]) }
 
-    constraint = constraint_for(example, rules, matches, fallback) else {
-      proof hopeless_example_is_minimal(id, rules.size, trials, precedences)
-      return :contradiction(Contradiction { examples: [id], precedences: [] })
-    }
+    constraint = constraint_for(example, rules, matches, fallback)
+      else return :contradiction(Contradiction { examples: [id], precedences: [] })
 
     constraints.push(constraint)
   }
@@ -147,9 +146,7 @@ fn fixed_constraints(precedences: [Precedence], rule_count: Size) -> List<Constr
     constraints.push(Constraint { leaders: [earlier], followers: [later] })
   }
 
-  solution = solver.solve(rule_count, constraints)
-  proof solution_decides_precedences(solution, constraints, rule_count, precedences)
-  if solution is :conflict(ids) { fail :circular(ids) }
+  if solver.solve(rule_count, constraints) is :conflict(ids) { fail :circular(ids) }
   constraints
 }
 
@@ -168,6 +165,7 @@ fn constraint_for<Condition, Input, Outcome: Equal, E>(
 
   var leaders = List<Size>(), followers = List<Size>()
   for at, rule in rules {
+    // So far, the leaders are the rules that are right, and the followers those that are wrong.
     invariant lists_verdicts(leaders, :right, trial, at)
       and lists_verdicts(followers, :wrong, trial, at)
 

@@ -79,41 +79,8 @@ proof fn first_match_decides(constraint: Constraint, trial: Trial, order: [Size]
   claim gets_right(order, trial)
     == (has_a_chance(constraint, trial) and constraint.is_met_by(order))
 
-  if order.find_where(rule => trial.verdict(rule) != :no_match) is some(first) {
-    prove every at in 0..first {
-      not constraint.leaders.has(order[at]) and not constraint.followers.has(order[at])
-    }
-
-    prove constraint.leaders.has(order[first]) != constraint.followers.has(order[first])
-    prove constraint.is_met_by(order) == constraint.leaders.has(order[first])
-  } else {
+  if order.find_where(rule => trial.verdict(rule) != :no_match) is none {
     prove every rule: Size { trial.verdict(rule) == :no_match }
-    prove if constraint.leaders.size > 0 { constraint.leaders.has(constraint.leaders[0]) }
-    prove if constraint.followers.size > 0 { constraint.followers.has(constraint.followers[0]) }
-  }
-}
-
-proof fn solution_decides_precedences(
-  solution: solver.Solution,
-  constraints: [Constraint],
-  rule_count: Int,
-  precedences: [Precedence],
-) {
-  require is_translation(constraints, rule_count, [], precedences),
-    solution.is_right(rule_count, constraints)
-  claim (solution is :order(_)) == can_honor(rule_count, precedences)
-
-  match solution {
-    :order(order) => order_carries_over(order, constraints, rule_count, [], precedences)
-    :conflict(ids) => {
-      prove every order: List<Size> {
-        if works(order, rule_count, [], precedences) {
-          solver.meets(order, ids, constraints.size, constraints)
-        }
-      } by {
-        order_carries_over(order, constraints, rule_count, [], precedences)
-      }
-    }
   }
 }
 
@@ -133,7 +100,6 @@ proof fn solution_carries_over(
 
   if solution is :conflict(ids) {
     group = ids.filter(id => id < trials.size)
-    prove is_examples_of(group, ids, trials.size)
     conflict_carries_over(group, ids, constraints, rule_count, trials, precedences)
     prove every at in 0..group.size {
       can_satisfy(group.without(at), rule_count, trials, precedences)
@@ -150,28 +116,6 @@ spec fn is_examples_of(group: [Size], ids: [Size], example_count: Int) -> Bool {
     }
 }
 
-proof fn order_carries_over(
-  order: List<Size>,
-  constraints: [Constraint],
-  rule_count: Int,
-  trials: [Trial],
-  precedences: [Precedence],
-) {
-  require is_translation(constraints, rule_count, trials, precedences), is_order(order, rule_count)
-  claim every id, constraint in constraints {
-    constraint.is_met_by(order)
-      == if id < trials.size {
-        gets_right(order, trials[id])
-      } else {
-        honors(order, precedences[id - trials.size])
-      }
-  }
-
-  claim every id, precedence in precedences {
-    honors(order, precedence) == constraints[trials.size + id].is_met_by(order)
-  }
-}
-
 proof fn conflict_carries_over(
   group: [Size],
   ids: [Size],
@@ -184,14 +128,6 @@ proof fn conflict_carries_over(
     is_examples_of(group, ids, trials.size)
   require not solver.can_meet(ids, constraints.size, rule_count, constraints)
   claim not can_satisfy(group, rule_count, trials, precedences)
-
-  prove every order: List<Size> {
-    if satisfies(order, group, rule_count, trials, precedences) {
-      solver.meets(order, ids, constraints.size, constraints)
-    }
-  } by {
-    order_carries_over(order, constraints, rule_count, trials, precedences)
-  }
 }
 
 proof fn example_is_needed(
@@ -208,37 +144,14 @@ proof fn example_is_needed(
   require 0 <= at < group.size, solver.needs_each(ids, rule_count, constraints)
   claim can_satisfy(group.without(at), rule_count, trials, precedences)
 
-  prove group.has(group[at])
-
   if ids.find(group[at]) is some(place) {
-    prove solver.can_meet(ids[..place], group[at] + 1, rule_count, constraints)
-    prove every id in group.without(at) { group.has(id) and id != group[at] }
-    prove every id in group.without(at) {
-      id < trials.size and (id > group[at] or ids[..place].has(id))
-    }
-
     prove every order: List<Size> {
       if is_order(order, rule_count)
           and solver.meets(order, ids[..place], group[at] + 1, constraints) {
         satisfies(order, group.without(at), rule_count, trials, precedences)
       }
-    } by {
-      order_carries_over(order, constraints, rule_count, trials, precedences)
     }
   }
-}
-
-proof fn hopeless_example_is_minimal(
-  id: Size,
-  rule_count: Int,
-  trials: [Trial],
-  precedences: [Precedence],
-) {
-  require id < trials.size, is_hopeless(trials[id]), trials[id].verdicts.size == rule_count
-  require can_honor(rule_count, precedences)
-  claim is_minimal_contradiction([id], rule_count, trials, precedences)
-
-  prove can_satisfy([], rule_count, trials, precedences)
 }
 
 proof fn working_order_satisfies_all(rule_count: Int, trials: [Trial], precedences: [Precedence]) {
@@ -265,12 +178,7 @@ proof fn working_order_carries_over(
       every constraint in constraints { constraint.is_already_met() }
     }
   } by {
-    order_carries_over(order, constraints, rule_count, trials, precedences)
     prove every id, constraint in constraints { constraint.is_already_met() } by {
-      prove if id >= trials.size {
-        enforces(constraint, precedences[id - trials.size], rule_count)
-      }
-
       met_by_the_current_order(constraint, order)
     }
   }

@@ -39,12 +39,6 @@ pub fn Placer.new(rule_count: Size, constraints: [Constraint]) -> Placer {
     order: [],
   }
 
-  prove every rule in 0..rule_count {
-    placer.holds[rule] == holds_on(rule, constraints, placer.states, constraints.size)
-  } by {
-    holds_at_first(rule, constraints, placer.states, constraints.size)
-  }
-
   placer.place_ready_rules()
   placer
 }
@@ -69,7 +63,6 @@ fn Placer.place_ready_rules(edit self) {
   claim @is_valid() and @is_at_rest() and @has_same_problem(old self)
 
   while @ready.first_from(0) is some(rule) {
-    invariant @is_valid() and @has_same_problem(old self)
     decreases @holds.size - @order.size
 
     @place(rule)
@@ -110,11 +103,6 @@ fn Placer.close(edit self, id: Size, state: State) {
 
   if @states[id] == :open { @release_followers(id) }
   @states[id] = state
-  prove every rule in 0..@holds.size {
-    @holds[rule] == holds_on(rule, @constraints, @states, @constraints.size)
-  } by {
-    holds_after_closing(rule, @constraints, old @states, @states, id, @constraints.size)
-  }
 }
 
 fn Placer.release_followers(edit self, id: Size) {
@@ -128,17 +116,7 @@ fn Placer.release_followers(edit self, id: Size) {
       == ((old @ready).has(rule) or (rule < @holds.size and @holds[rule] <= 0 < (old @holds)[rule]))
   }
 
-  for at, rule in @constraints[id].followers {
-    invariant every other in 0..@holds.size {
-      @holds[other] == (old @holds)[other] - @constraints[id].followers[..at].count_of(other)
-    }
-
-    invariant every other: Size {
-      @ready.has(other)
-        == ((old @ready).has(other)
-          or (other < @holds.size and @holds[other] <= 0 < (old @holds)[other]))
-    }
-
+  for rule in @constraints[id].followers {
     @holds[rule] -= 1
     if @holds[rule] == 0 { @ready.add(rule) }
   }
@@ -151,11 +129,7 @@ fn count_holds(rule_count: Size, constraints: [Constraint]) -> List<Int> {
   }
 
   var holds = List.filled(rule_count, 0)
-  for id, constraint in constraints {
-    invariant every rule in 0..rule_count {
-      holds[rule] == constraints[..id].sum(each => each.followers.count_of(rule))
-    }
-
+  for constraint in constraints {
     spec before = holds
     for at, rule in constraint.followers {
       invariant every other in 0..rule_count {
@@ -174,8 +148,6 @@ fn index_leaders(rule_count: Size, constraints: [Constraint]) -> List<List<Size>
 
   var led_by = List.filled(rule_count, List<Size>())
   for id, constraint in constraints {
-    invariant is_leader_index(led_by, constraints[..id])
-
     spec before = led_by
     for at, rule in constraint.leaders {
       invariant every leader: Size {

@@ -31,7 +31,6 @@ fn find_conflict(take checkpoint: Placer) -> List<Size> {
   proved require has_waived_the_rest(checkpoint, [], 0)
   claim is_minimal_conflict(result, rule_count, constraints)
 
-  proof stuck_means_conflict(checkpoint, [], 0)
   var conflict = List<Size>(), trial = copy checkpoint, checkpoint_at = 0
   for id in 0..checkpoint.constraints.size {
     invariant checkpoint_at <= id and every member in conflict { member < checkpoint_at }
@@ -49,7 +48,6 @@ fn find_conflict(take checkpoint: Placer) -> List<Size> {
     }
 
     proof complete_means_no_conflict(trial, conflict, id + 1)
-    proof one_more_is_needed(conflict, id, rule_count, constraints)
     conflict.push(id)
 
     // Few waivers have to be undone, so replaying the others is cheaper than a copy before each.

@@ -45,7 +45,6 @@ pub proof fn stuck_means_no_order(placer: Placer, order: [Size]) {
   pigeonhole_in_range(placer.order, rule => Int(rule), 0, placer.rule_count())
   if is_order(order, placer.rule_count()) and placer.allows(order) {
     has_placed_start_of(placer, order, order.size)
-    prove every rule in 0..placer.rule_count() { placer.order.map(each => Int(each)).has(rule) }
     pigeonhole(
       range_list(0, placer.rule_count()),
       rule => rule,
@@ -63,7 +62,6 @@ proof fn has_placed_start_of(placer: Placer, order: [Size], end: Int) {
   if end > 0 {
     has_placed_start_of(placer, order, end - 1)
     next_rule_is_free(placer, order, end - 1)
-    prove not placer.ready.has(order[end - 1])
   }
 }
 
@@ -71,10 +69,6 @@ proof fn next_rule_is_free(placer: Placer, order: [Size], next: Int) {
   require placer.is_valid(), placer.allows(order), 0 <= next < order.size
   require order[next] < placer.rule_count(), every at in 0..next { placer.order.has(order[at]) }
   claim placer.holds[order[next]] == 0
-
-  prove every id, constraint in placer.constraints {
-    if placer.states[id] == :open { not constraint.followers.has(order[next]) }
-  }
 }
 
 proof fn no_rule_is_passed_over(placer: Placer, first_ready: Size) {
@@ -94,7 +88,6 @@ proof fn no_rule_is_passed_over(placer: Placer, first_ready: Size) {
     }
 
     prove placer.holds[next] == 0
-    prove placer.ready.has(next)
   }
 }
 
@@ -163,39 +156,4 @@ spec fn holds_on(rule: Size, constraints: [Constraint], states: [State], end: In
   if end <= 0 or end > constraints.size or end > states.size { return 0 }
   last = if states[end - 1] == :open { constraints[end - 1].followers.count_of(rule) } else { 0 }
   holds_on(rule, constraints, states, end - 1) + last
-}
-
-proof fn holds_at_first(rule: Size, constraints: [Constraint], states: [State], end: Int) {
-  require 0 <= end <= constraints.size, states.size == constraints.size
-  require every state in states { state == :open }
-  claim holds_on(rule, constraints, states, end)
-    == constraints[..end].sum(each => each.followers.count_of(rule))
-
-  if end > 0 { holds_at_first(rule, constraints, states, end - 1) }
-}
-
-proof fn holds_after_closing(
-  rule: Size,
-  constraints: [Constraint],
-  before: [State],
-  after: [State],
-  id: Int,
-  end: Int,
-) {
-  require 0 <= end <= constraints.size, before.size == constraints.size, after.size == before.size
-  require 0 <= id < before.size, after[id] != :open
-  require every other in 0..before.size { other == id or after[other] == before[other] }
-
-  spec released = if id < end and before[id] == :open {
-    constraints[id].followers.count_of(rule)
-  } else {
-    0
-  }
-
-  claim holds_on(rule, constraints, after, end)
-    == holds_on(rule, constraints, before, end) - released
-
-  if end > 0 {
-    holds_after_closing(rule, constraints, before, after, id, end - 1)
-  }
 }

@@ -32,13 +32,4 @@ proof fn complete_means_no_conflict(placer: Placer, kept: [Size], end: Int) {
   claim can_meet(kept, end, placer.rule_count(), placer.constraints)
 
   complete_order_is_right(placer)
-  prove meets(placer.order, kept, end, placer.constraints)
-}
-
-proof fn one_more_is_needed(ids: [Size], id: Size, rule_count: Int, constraints: [Constraint]) {
-  require needs_each(ids, rule_count, constraints), every member in ids { member < id }
-  require can_meet(ids, id + 1, rule_count, constraints)
-  claim needs_each(ids + [id], rule_count, constraints)
-
-  prove every at in 0..=ids.size { (ids + [id])[..at] == ids[..at] }
 }
