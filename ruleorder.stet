@@ -67,8 +67,8 @@ PrecedenceError is Shown {
 
 // Returns an order that gets every example right and honors every precedence, or a contradiction.
 //
-// `matches` is called once for each rule and example. `fallback` is the outcome of an input that no
-// rule matches, if your list has one.
+// `matches` is called at most once for each rule and example. `fallback` is the outcome of an input
+// that no rule matches, if your list has one.
 pub fn reorder<Condition: Owned + Copy, Input, Outcome: Owned + Copy + Equal, E>(
   rules: [Rule<Condition, Outcome>],
   examples: [Example<Input, Outcome>],
