@@ -69,7 +69,7 @@ PrecedenceError is Shown {
 //
 // `matches` is called at most once for each rule and example. `fallback` is the outcome of an input
 // that no rule matches, if your list has one.
-pub fn reorder<Condition: Owned + Copy, Input, Outcome: Owned + Copy + Equal, E>(
+pub fn reorder<Condition: Copy, Input, Outcome: Copy + Equal, E>(
   rules: [Rule<Condition, Outcome>],
   examples: [Example<Input, Outcome>],
   precedences: [Precedence],

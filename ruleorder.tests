@@ -136,3 +136,13 @@ test "a precedence has to name rules in the list" {
 
 expect "{PrecedenceError.unknown_rule(1)}" == "precedence 1 names a rule that isn't in the list"
 expect "{PrecedenceError.circular([0, 2])}" == "precedences [0, 2] would put a rule before itself"
+
+test "conditions, inputs and outcomes can be borrowed text" {
+  rules = [
+    Rule { condition: "tea", outcome: "drinks" },
+    Rule { condition: "steak", outcome: "meat" },
+  ]
+  examples = [Example { input: "rump steak", approved: "meat" }]
+  answer = reorder(rules, examples, [], (word, item) => item.contains(word), fallback: "other")
+  expect answer is :ordered(found) and found.rules[0].outcome == "meat"
+}
