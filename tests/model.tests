@@ -2,7 +2,9 @@
 // package's code.
 
 import random
-import ruleorder { Contradiction, Example, Move, Ordering, Precedence, Rule, reorder }
+import ruleorder {
+  Contradiction, Example, Move, Ordering, Precedence, PrecedenceError, Rule, reorder,
+}
 
 // A rule's condition is its own position, and an input lists the rules that match it.
 data World {
@@ -53,7 +55,19 @@ fn World.works(self, order: [Size]) -> Bool {
 
 fn World.is_solvable(self, orders: [List<Size>]) -> Bool { orders.any(order => @works(order)) }
 
-fn World.check(self, orders: [List<Size>]) {
+fn World.names_its_rules(self, precedence: Precedence) -> Bool {
+  [precedence.earlier, precedence.later].all(at => @rules.get(at) is not none)
+}
+
+// The first example that no order gets right, even with no precedences.
+fn World.first_hopeless(self, orders: [List<Size>]) -> Size? {
+  @examples.find_where(example => not orders.any(order => @gets_right(order, example)))
+}
+
+type Ending = unchanged | moved | hopeless_example | clash | circular | unknown_rule
+
+// Returns the kind of answer that it checked.
+fn World.check(self, orders: [List<Size>]) -> ignorable Ending {
   answer = reorder(
     @rules,
     @examples,
@@ -61,14 +75,35 @@ fn World.check(self, orders: [List<Size>]) {
     (rule, input) => input.has(rule),
     @fallback,
   ) catch e {
-    :circular(ids) = e else panic("every precedence names rules in the list")
-    World { ..self, examples: [] }.check_blamed_precedences(ids, orders)
-    return
+    return @check_refusal(e, orders)
   }
 
   match answer {
-    :ordered(found) => @check_ordering(found, orders)
-    :contradiction(found) => @check_contradiction(found, orders)
+    :ordered(found) => {
+      @check_ordering(found, orders)
+      if found.moves.is_empty() { :unchanged } else { :moved }
+    }
+    :contradiction(found) => {
+      @check_contradiction(found, orders)
+      hopeless = @first_hopeless(orders) else return :clash
+      expect found == Contradiction { examples: [hopeless], precedences: [] }
+      :hopeless_example
+    }
+  }
+}
+
+fn World.check_refusal(self, error: PrecedenceError, orders: [List<Size>]) -> Ending {
+  first_unknown = @precedences.find_where(precedence => not @names_its_rules(precedence))
+  match error {
+    :unknown_rule(id) => {
+      expect first_unknown == id
+      :unknown_rule
+    }
+    :circular(ids) => {
+      expect first_unknown is none
+      World { ..self, examples: [] }.check_blamed_precedences(ids, orders)
+      :circular
+    }
   }
 }
 
@@ -181,4 +216,65 @@ test "random worlds of up to six rules" {
   orders = all_orders(rule_count)
   var rng = random.new(1)
   for _ in 0..1_000 { random_world(edit rng, rule_count).check(orders) }
+}
+
+// Most of its examples could be right, so that a fallback often has a part in a working order.
+fn odd_world(edit rng: random.Rng, rule_count: Size) -> World {
+  var world = if rule_count >= 2 {
+    random_world(edit rng, rule_count)
+  } else {
+    rules = rules_with(List.filled(rule_count, 0))
+    World { rules, examples: [], precedences: [], fallback: none }
+  }
+
+  if rng.chance(0.75) { world.fallback = Int(rng.below(4)) }
+  for _ in 0..rng.below(4) {
+    input = List.filled_by(rng.below(min(rule_count, 2) + 1), _ => Size(rng.below(rule_count)))
+    usual = if input.first() is some(rule) {
+      world.rules[rule].outcome
+    } else {
+      world.fallback else 0
+    }
+
+    approved = if rng.chance(0.2) { rng.below(4) } else { usual }
+    world.examples.insert(rng.below(world.examples.size + 1), Example { input, approved })
+  }
+
+  // One of these may name the same rule twice, or a position just outside the list.
+  while rng.chance(0.15) {
+    precedence = Precedence {
+      earlier: rng.between(-1, rule_count),
+      later: rng.between(-1, rule_count),
+    }
+
+    world.precedences.insert(rng.below(world.precedences.size + 1), precedence)
+  }
+
+  world
+}
+
+test "random worlds with fallbacks, unmatched or hopeless examples, and bad precedences" (
+  seed: u64,
+) {
+  var rng = random.new(seed)
+  for rule_count in 0..=6 {
+    orders = all_orders(rule_count)
+    for _ in 0..10 { odd_world(edit rng, rule_count).check(orders) }
+  }
+}
+
+test "those worlds reach each kind of answer, and have moves beside an unmatched example" {
+  orders = all_orders(5)
+  var rng = random.new(1), endings = List<Ending>(), moved_with_unmatched = 0
+  for _ in 0..1_000 {
+    world = odd_world(edit rng, 5)
+    ending = world.check(orders)
+    endings.push(ending)
+    if ending == :moved and world.examples.any(example => example.input.is_empty()) {
+      moved_with_unmatched += 1
+    }
+  }
+
+  for ending in Ending.all { expect endings.count(each => each == ending) >= 20 }
+  expect moved_with_unmatched >= 20
 }
