@@ -1,6 +1,6 @@
 // Runs large inputs through a built program, checks each answer, and prints how long it took.
 
-import ruleorder { Answer, Example, Precedence, Rule, reorder }
+import ruleorder { Answer, Example, Move, Precedence, Rule, reorder }
 
 // A rule's condition is its own position, and an input matches the rules from `low` to `high`, or
 // only those two.
@@ -32,17 +32,32 @@ fn next_wins(rule: Int) -> Example<Span, Int> {
   Example { input: Span { low: rule, high: rule + 1 }, approved: rule + 1 }
 }
 
-fn is_reversal(answer: Answer<Int, Int>, rule_count: Size) -> Bool {
+// Every rule but the last is passed by the last, and is moved for the examples that it would win
+// from a later rule.
+fn is_reversal(answer: Answer<Int, Int>, rule_count: Size, examples: [Example<Span, Int>]) -> Bool {
+  var moves = List.filled_by(rule_count - 1, from => Move {
+    from,
+    to: rule_count - 1 - from,
+    examples: [],
+    precedences: [],
+  })
+
+  for id, example in examples {
+    for rule in example.input.low..example.input.high { moves[rule].examples.push(id) }
+  }
+
   answer is :ordered(found)
     and found.order == List.filled_by(rule_count, at => Size(rule_count - 1 - at))
-    and found.moves.size == rule_count - 1
+    and found.moves == moves
 }
 
-fn blames(answer: Answer<Int, Int>, example_count: Size, precedence_count: Size) -> Bool {
+fn blames(answer: Answer<Int, Int>, examples: [Size], precedences: [Size]) -> Bool {
   answer is :contradiction(found)
-    and found.examples.size == example_count
-    and found.precedences.size == precedence_count
+    and found.examples == examples
+    and found.precedences == precedences
 }
+
+fn first_ids(count: Size) -> List<Size> { List.filled_by(count, id => Size(id)) }
 
 fn main() {
   var sparse = List.filled_by(100_000, id => next_wins(id % 9_999))
@@ -51,22 +66,33 @@ fn main() {
     10_000,
     sparse,
     [],
-    answer => is_reversal(answer, 10_000),
+    answer => is_reversal(answer, 10_000, sparse),
   )
 
   sparse.push(Example { input: Span { low: 5_000, high: 5_001 }, approved: 5_000 })
-  check("the same, with one bad example", 10_000, sparse, [], answer => blames(answer, 2, 0))
+  check("the same, with one bad example", 10_000, sparse, [], answer => {
+    answer is :contradiction(found)
+      and found.precedences.is_empty()
+      and found.examples is [other, 100_000]
+      and sparse[other] == next_wins(5_000)
+  })
 
   dense = List.filled_by(20_000, id => Example<Span, Int> {
     input: Span { low: 0, high: id % 1_000, is_filled: true },
     approved: id % 1_000,
   })
 
-  check("10 million matches", 1_000, dense, [], answer => is_reversal(answer, 1_000))
+  check("10 million matches", 1_000, dense, [], answer => is_reversal(answer, 1_000, dense))
 
   first_wins = Example { input: Span { low: 0, high: 999 }, approved: 0 }
   circle = List.filled_by(999, rule => next_wins(rule)) + [first_wins]
-  check("a contradiction of 1,000 examples", 1_000, circle, [], answer => blames(answer, 1_000, 0))
+  check(
+    "a contradiction of 1,000 examples",
+    1_000,
+    circle,
+    [],
+    answer => blames(answer, first_ids(1_000), []),
+  )
 
   bystanders = List.filled(10_000, Example {
     input: Span { low: 1_000, high: 1_999, is_filled: true },
@@ -78,7 +104,7 @@ fn main() {
     2_000,
     circle + bystanders,
     [],
-    answer => blames(answer, 1_000, 0),
+    answer => blames(answer, first_ids(1_000), []),
   )
 
   chain = List.filled_by(999, rule => Precedence { earlier: rule + 1, later: rule })
@@ -87,6 +113,6 @@ fn main() {
     1_000,
     [first_wins],
     chain,
-    answer => blames(answer, 1, 999),
+    answer => blames(answer, [0], first_ids(999)),
   )
 }

@@ -1,5 +1,5 @@
-// Judges the package's answers by trying every order of the rules. The model calls none of the
-// package's code.
+// Judges the package's answers by trying every order of the rules, or in larger worlds by following
+// SPEC.md to the letter. The model calls none of the package's code.
 
 import random
 import ruleorder {
@@ -53,21 +53,51 @@ fn World.works(self, order: [Size]) -> Bool {
     and @precedences.all(precedence => honors(order, precedence))
 }
 
-fn World.is_solvable(self, orders: [List<Size>]) -> Bool { orders.any(order => @works(order)) }
+// Places the earliest rule that breaks no precedence and misjudges no remaining example, until
+// there's none.
+fn World.place_one_at_a_time(self) -> List<Size>? {
+  var order = List<Size>(), unplaced = List.filled_by(@rules.size, at => Size(at))
+  var remaining = copy @examples, waiting = copy @precedences
+  while not unplaced.is_empty() {
+    next = unplaced.remove(try unplaced.find_where(rule => {
+      waiting.all(precedence => precedence.later != rule)
+        and remaining.all(each => not each.input.has(rule) or each.approved == @rules[rule].outcome)
+    }))
+
+    order.push(next)
+    remaining.retain(example => not example.input.has(next))
+    waiting.retain(precedence => precedence.earlier != next)
+  }
+
+  if @works(order) { order } else { none }
+}
+
+type Search = among(List<List<Size>>) | one_at_a_time
+
+fn World.best_order(self, search: Search) -> List<Size>? {
+  match search {
+    :among(orders) => try orders.first_where(order => @works(order))
+    :one_at_a_time => @place_one_at_a_time()
+  }
+}
+
+fn World.is_solvable(self, search: Search) -> Bool { @best_order(search) is not none }
 
 fn World.names_its_rules(self, precedence: Precedence) -> Bool {
   [precedence.earlier, precedence.later].all(at => @rules.get(at) is not none)
 }
 
 // The first example that no order gets right, even with no precedences.
-fn World.first_hopeless(self, orders: [List<Size>]) -> Size? {
-  @examples.find_where(example => not orders.any(order => @gets_right(order, example)))
+fn World.first_hopeless(self, search: Search) -> Size? {
+  @examples.find_where(example => {
+    not World { ..self, examples: [example], precedences: [] }.is_solvable(search)
+  })
 }
 
 type Ending = unchanged | moved | hopeless_example | clash | circular | unknown_rule
 
 // Returns the kind of answer that it checked.
-fn World.check(self, orders: [List<Size>]) -> ignorable Ending {
+fn World.check(self, search: Search) -> ignorable Ending {
   answer = reorder(
     @rules,
     @examples,
@@ -75,24 +105,24 @@ fn World.check(self, orders: [List<Size>]) -> ignorable Ending {
     (rule, input) => input.has(rule),
     @fallback,
   ) catch e {
-    return @check_refusal(e, orders)
+    return @check_refusal(e, search)
   }
 
   match answer {
     :ordered(found) => {
-      @check_ordering(found, orders)
+      @check_ordering(found, search)
       if found.moves.is_empty() { :unchanged } else { :moved }
     }
     :contradiction(found) => {
-      @check_contradiction(found, orders)
-      hopeless = @first_hopeless(orders) else return :clash
+      @check_contradiction(found, search)
+      hopeless = @first_hopeless(search) else return :clash
       expect found == Contradiction { examples: [hopeless], precedences: [] }
       :hopeless_example
     }
   }
 }
 
-fn World.check_refusal(self, error: PrecedenceError, orders: [List<Size>]) -> Ending {
+fn World.check_refusal(self, error: PrecedenceError, search: Search) -> Ending {
   first_unknown = @precedences.find_where(precedence => not @names_its_rules(precedence))
   match error {
     :unknown_rule(id) => {
@@ -101,15 +131,15 @@ fn World.check_refusal(self, error: PrecedenceError, orders: [List<Size>]) -> En
     }
     :circular(ids) => {
       expect first_unknown is none
-      World { ..self, examples: [] }.check_blamed_precedences(ids, orders)
+      World { ..self, examples: [] }.check_blamed_precedences(ids, search)
       :circular
     }
   }
 }
 
-fn World.check_ordering(self, found: Ordering<Size, Int>, orders: [List<Size>]) {
+fn World.check_ordering(self, found: Ordering<Size, Int>, search: Search) {
   // The current order is the first of all, so this also says that it's kept if it works.
-  best = orders.first_where(order => @works(order)) else panic("no order works")
+  best = @best_order(search) else panic("no order works")
   expect found.order == best
   expect found.rules == best.map(rule => @rules[rule])
   expect found.moves == @moves_in(best)
@@ -139,27 +169,27 @@ fn World.moves_in(self, order: [Size]) -> List<Move> {
   moves.sorted_by(move => move.from)
 }
 
-fn World.check_contradiction(self, found: Contradiction, orders: [List<Size>]) {
+fn World.check_contradiction(self, found: Contradiction, search: Search) {
   group = World { ..self, examples: found.examples.map(id => @examples[id]) }
   expect not found.examples.is_empty() and found.examples.is_sorted()
-  expect not group.is_solvable(orders)
+  expect not group.is_solvable(search)
   for at in 0..group.examples.size {
     var rest = copy group
     _ = rest.examples.remove(at)
-    expect rest.is_solvable(orders)
+    expect rest.is_solvable(search)
   }
 
-  group.check_blamed_precedences(found.precedences, orders)
+  group.check_blamed_precedences(found.precedences, search)
 }
 
 // These precedences are enough to rule out every order, and each of them is needed for that.
-fn World.check_blamed_precedences(self, ids: [Size], orders: [List<Size>]) {
+fn World.check_blamed_precedences(self, ids: [Size], search: Search) {
   blamed = World { ..self, precedences: ids.map(id => @precedences[id]) }
-  expect ids.is_sorted() and not blamed.is_solvable(orders)
+  expect ids.is_sorted() and not blamed.is_solvable(search)
   for at in 0..ids.size {
     var rest = copy blamed
     _ = rest.precedences.remove(at)
-    expect rest.is_solvable(orders)
+    expect rest.is_solvable(search)
   }
 }
 
@@ -174,7 +204,7 @@ fn example_from(bits: Int) -> Example<List<Size>, Int> {
 }
 
 test "every world of three rules, two outcomes, two examples and up to one precedence" {
-  orders = all_orders(3)
+  search = Search.among(all_orders(3))
   rules = rules_with([0, each(0, 1), each(0, 1)])
   fallback: Int? = if each(true, false) { each(0, 1) } else { none }
   var precedences = List<Precedence>()
@@ -189,7 +219,7 @@ test "every world of three rules, two outcomes, two examples and up to one prece
         examples: [example_from(first), example_from(second)],
         precedences,
         fallback,
-      }.check(orders)
+      }.check(search)
     }
   }
 }
@@ -213,9 +243,9 @@ fn random_world(edit rng: random.Rng, rule_count: Size) -> World {
 
 test "random worlds of up to six rules" {
   rule_count = each(2..=6)
-  orders = all_orders(rule_count)
+  search = Search.among(all_orders(rule_count))
   var rng = random.new(1)
-  for _ in 0..1_000 { random_world(edit rng, rule_count).check(orders) }
+  for _ in 0..1_000 { random_world(edit rng, rule_count).check(search) }
 }
 
 // Most of its examples could be right, so that a fallback often has a part in a working order.
@@ -258,17 +288,17 @@ test "random worlds with fallbacks, unmatched or hopeless examples, and bad prec
 ) {
   var rng = random.new(seed)
   for rule_count in 0..=6 {
-    orders = all_orders(rule_count)
-    for _ in 0..10 { odd_world(edit rng, rule_count).check(orders) }
+    search = Search.among(all_orders(rule_count))
+    for _ in 0..10 { odd_world(edit rng, rule_count).check(search) }
   }
 }
 
 test "those worlds reach each kind of answer, and have moves beside an unmatched example" {
-  orders = all_orders(5)
+  search = Search.among(all_orders(5))
   var rng = random.new(1), endings = List<Ending>(), moved_with_unmatched = 0
   for _ in 0..1_000 {
     world = odd_world(edit rng, 5)
-    ending = world.check(orders)
+    ending = world.check(search)
     endings.push(ending)
     if ending == :moved and world.examples.any(example => example.input.is_empty()) {
       moved_with_unmatched += 1
@@ -277,4 +307,41 @@ test "those worlds reach each kind of answer, and have moves beside an unmatched
 
   for ending in Ending.all { expect endings.count(each => each == ending) >= 20 }
   expect moved_with_unmatched >= 20
+}
+
+// The examples and precedences agree with one shuffled order, apart from a few strays.
+fn large_world(edit rng: random.Rng, rule_count: Size, stray_count: Size) -> World {
+  rules = rules_with(List.filled_by(rule_count, _ => Int(rng.below(8))))
+  var hidden = List.filled_by(rule_count, at => Size(at))
+  rng.shuffle(edit hidden)
+
+  var examples = List.filled_by(2 * rule_count, _ => {
+    input = rng.sample(hidden, rng.below(4))
+    first = hidden.first_where(rule => input.has(rule)) else return Example { input, approved: 0 }
+    Example { input, approved: rules[first].outcome }
+  })
+
+  precedences = List.filled_by(rule_count / 2, _ => {
+    at = rng.below(rule_count - 1)
+    Precedence { earlier: hidden[at], later: hidden[rng.between(at + 1, rule_count - 1)] }
+  })
+
+  for _ in 0..stray_count {
+    input = rng.sample(hidden, 2)
+    examples.push(Example { approved: rules[input[0]].outcome, input })
+  }
+
+  World { rules, examples, precedences, fallback: 0 }
+}
+
+// The package keeps sets of rules in words of 64 bits.
+test "larger worlds get the same order and moves as by placing one rule at a time" (seed: u64) {
+  var rng = random.new(seed)
+  world = large_world(edit rng, rng.between(7, 140), 0)
+  expect world.check(:one_at_a_time) is :moved | :unchanged
+}
+
+test "a contradiction in a larger world has no example or precedence to spare" {
+  var rng = random.new(each(0..10))
+  expect large_world(edit rng, 70, 70).check(:one_at_a_time) == :clash
 }
