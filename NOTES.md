@@ -5,6 +5,7 @@ SPEC.md leaves these open. Each says what the package does today.
 - **What does an example get when no rule matches it?** The list's fallback outcome, if the caller gives one. If there's none, or it isn't the approved outcome, that example is a contradiction by itself.
 - **What if the fixed precedences contradict each other?** No example is to blame, so the call fails and names one circle of precedences.
 - **How small is a "small group"?** None of its examples can be spared. It needn't be the smallest such group, and only one group is reported at a time.
+- **What does "preferring the current order" mean, once a rule has to move?** From the top down, each position goes to the earliest rule that any working order could have there. That may not be the fewest moves.
 - **What is a "move"?** A rule that now comes after a rule that it used to come before. So when two rules trade places, the one that went down is the one that moved.
 
 ## What must always hold
@@ -15,3 +16,4 @@ SPEC.md leaves these open. Each says what the package does today.
 5. I'm only told of a contradiction if no order at all can satisfy its examples.
 6. If I remove any one example from a contradiction, some order satisfies the rest of it.
 7. Every move comes with the examples or precedences that called for it.
+8. No working order is closer to mine, from the top down, than the one that I get back.

@@ -49,6 +49,24 @@ spec fn is_unchanged(order: [Size]) -> Bool {
   every at, rule in order { rule == at }
 }
 
+// Where the two first differ, this order has the rule that was higher in the current one.
+spec fn is_preferred_to(order: [Size], other: [Size]) -> Bool {
+  order.size == other.size and every at, rule in order {
+    if every above in 0..at { order[above] == other[above] } { rule <= other[at] }
+  }
+}
+
+spec fn is_preferred(
+  order: [Size],
+  rule_count: Int,
+  trials: [Trial],
+  precedences: [Precedence],
+) -> Bool {
+  every other: List<Size> {
+    if works(other, rule_count, trials, precedences) { is_preferred_to(order, other) }
+  }
+}
+
 spec fn already_works(rule_count: Int, trials: [Trial], precedences: [Precedence]) -> Bool {
   any order: List<Size> {
     is_unchanged(order) and works(order, rule_count, trials, precedences)

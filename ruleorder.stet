@@ -7,7 +7,7 @@ pub module
 
 part definitions, proofs/ruleorder
 
-import ./solver/constraint { Constraint, is_order }
+import ./solver/constraint { Constraint, is_order, passes_only_held_rules }
 import ./solver/delays { find_delays }
 import ./solver/solver
 
@@ -84,6 +84,11 @@ pub fn reorder<Condition: Copy, Input, Outcome: Copy + Equal, E>(
       and identical(found.rules, found.order.map(rule => rules[rule]))
   }
 
+  // Of all the orders that work, it's the one that keeps the earliest rules nearest the top.
+  claim if succeeds and result is :ordered(found) {
+    is_preferred(found.order, rules.size, trials, precedences)
+  }
+
   // An order that already works is left unchanged.
   claim if already_works(rules.size, trials, precedences) {
     succeeds and result is :ordered(found) and is_unchanged(found.order)
@@ -115,7 +120,6 @@ pub fn reorder<Condition: Copy, Input, Outcome: Copy + Equal, E>(
   // These go last, so that all of them are in force while the solver decides which examples to
   // keep.
   constraints.append(fixed)
-  proof working_order_carries_over(constraints, rules.size, trials, precedences)
   solution = solver.solve(rules.size, constraints)
   proof solution_carries_over(solution, constraints, rules.size, trials, precedences)
   match solution {

@@ -93,9 +93,34 @@ proof fn solution_carries_over(
 ) {
   require is_translation(constraints, rule_count, trials, precedences),
     solution.is_right(rule_count, constraints)
-  claim if solution is :order(order) { works(order, rule_count, trials, precedences) }
+  claim if solution is :order(order) {
+    works(order, rule_count, trials, precedences)
+      and is_preferred(order, rule_count, trials, precedences)
+  }
+
+  claim if solution is :order(order) and already_works(rule_count, trials, precedences) {
+    is_unchanged(order)
+  }
+
   claim if solution is :conflict(ids) {
     is_minimal_contradiction(ids.filter(id => id < trials.size), rule_count, trials, precedences)
+  }
+
+  if solution is :order(order) {
+    prove every other: List<Size> {
+      if works(other, rule_count, trials, precedences) { is_preferred_to(order, other) }
+    } by {
+      working_order_meets_all(other, constraints, rule_count, trials, precedences)
+      earliest_rules_are_preferred(order, other, constraints, rule_count)
+    }
+
+    prove every other: List<Size> {
+      if is_unchanged(other) and works(other, rule_count, trials, precedences) {
+        is_unchanged(order)
+      }
+    } by {
+      none_is_preferred_to_the_current(order, other, rule_count, rule_count)
+    }
   }
 
   if solution is :conflict(ids) {
@@ -162,32 +187,66 @@ proof fn working_order_satisfies_all(rule_count: Int, trials: [Trial], precedenc
   }
 }
 
-proof fn working_order_carries_over(
+proof fn working_order_meets_all(
+  order: [Size],
   constraints: [Constraint],
   rule_count: Int,
   trials: [Trial],
   precedences: [Precedence],
 ) {
   require is_translation(constraints, rule_count, trials, precedences)
-  claim if already_works(rule_count, trials, precedences) {
-    every constraint in constraints { constraint.is_already_met() }
-  }
+  require works(order, rule_count, trials, precedences)
+  claim every constraint in constraints { constraint.is_met_by(order) }
 
-  prove every order: List<Size> {
-    if is_unchanged(order) and works(order, rule_count, trials, precedences) {
-      every constraint in constraints { constraint.is_already_met() }
-    }
-  } by {
-    prove every id, constraint in constraints { constraint.is_already_met() } by {
-      met_by_the_current_order(constraint, order)
+  // Taking the two kinds apart keeps this proof quick.
+  prove every id, constraint in constraints { constraint.is_met_by(order) } by {
+    if id < trials.size {
+      prove stands_for(constraint, trials[id])
+    } else {
+      prove enforces(constraint, precedences[id - trials.size], rule_count)
+      prove honors(order, precedences[id - trials.size])
     }
   }
 }
 
-proof fn met_by_the_current_order(constraint: Constraint, order: [Size]) {
-  require is_unchanged(order), constraint.is_met_by(order)
-  require every rule in constraint.followers { rule < order.size }
-  claim constraint.is_already_met()
+proof fn has_no_repeat(order: [Size], rule_count: Int) {
+  require is_order(order, rule_count)
+  claim every at, rule in order {
+    every above in 0..at { order[above] != rule }
+  }
 
-  prove every rule in constraint.followers { order[rule] == rule }
+  pigeonhole(range_list(0, rule_count), rule => rule, order.map(each => Int(each)))
+}
+
+// An earlier rule would have been held back at that position, in the other order too.
+proof fn earliest_rules_are_preferred(
+  order: [Size],
+  other: [Size],
+  constraints: [Constraint],
+  rule_count: Int,
+) {
+  require is_order(order, rule_count), passes_only_held_rules(order, constraints)
+  require is_order(other, rule_count),
+    every constraint in constraints { constraint.is_met_by(other) }
+  claim is_preferred_to(order, other)
+
+  has_no_repeat(other, rule_count)
+}
+
+proof fn none_is_preferred_to_the_current(
+  order: [Size],
+  current: [Size],
+  rule_count: Int,
+  end: Int,
+) {
+  require is_order(order, rule_count), is_unchanged(current), is_preferred_to(order, current)
+  require 0 <= end <= rule_count
+  claim every at in 0..end { order[at] == at }
+
+  if end > 0 {
+    none_is_preferred_to_the_current(order, current, rule_count, end - 1)
+    has_no_repeat(order, rule_count)
+    prove order[end - 1] <= current[end - 1]
+    prove order[order[end - 1]] == order[end - 1]
+  }
 }

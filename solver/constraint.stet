@@ -15,10 +15,30 @@ pub spec fn Constraint.is_met_by(self, order: [Size]) -> Bool {
   }
 }
 
-pub spec fn Constraint.is_already_met(self) -> Bool {
-  every follower in @followers {
-    any leader in @leaders { leader < follower }
+// The rule is a follower, and no leader is above this position.
+pub spec fn Constraint.holds_back(self, rule: Size, order: [Size], position: Int) -> Bool {
+  @followers.has(rule) and every at, placed in order {
+    if at < position { not @leaders.has(placed) }
   }
+}
+
+// Each position went to the earliest rule that was left, of those that no constraint held back.
+pub spec fn passes_only_held_rules(order: [Size], constraints: [Constraint]) -> Bool {
+  every position, placed in order {
+    every rule: Size {
+      if rule < placed { is_placed_or_held(rule, order, position, constraints) }
+    }
+  }
+}
+
+pub spec fn is_placed_or_held(
+  rule: Size,
+  order: [Size],
+  position: Int,
+  constraints: [Constraint],
+) -> Bool {
+  (any at, placed in order { at < position and placed == rule })
+    or any constraint in constraints { constraint.holds_back(rule, order, position) }
 }
 
 // Whether this has each of the rules exactly once.

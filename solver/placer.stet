@@ -6,7 +6,7 @@
 part proofs/placer
 
 import bitset { BitSet }
-import ./constraint { Constraint, is_order }
+import ./constraint { Constraint, is_order, is_placed_or_held, passes_only_held_rules }
 
 // A constraint is met once one of its leaders is placed.
 type State = open | met | waived
@@ -75,7 +75,7 @@ fn Placer.place(edit self, rule: Size) {
   claim @is_valid() and @has_same_problem(old self)
   claim @order == old @order + [rule]
 
-  proof no_rule_is_passed_over(self, rule)
+  proof earlier_rules_are_held(self, rule)
   @ready.remove(rule)
   @order.push(rule)
   for at in 0..@led_by[rule].size {

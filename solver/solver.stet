@@ -2,7 +2,7 @@
 
 part proofs/solver
 
-import ./constraint { Constraint, is_order }
+import ./constraint { Constraint, is_order, passes_only_held_rules }
 import ./placer { Placer, complete_order_is_right, stuck_means_no_order }
 
 // A conflict lists positions in the constraints, in ascending order.
@@ -10,10 +10,6 @@ pub type Solution = order(List<Size>) | conflict(List<Size>)
 
 pub fn solve(rule_count: Size, constraints: [Constraint]) -> Solution {
   claim result.is_right(rule_count, constraints)
-  claim if result is :order(order)
-      and every constraint in constraints { constraint.is_already_met() } {
-    every at, rule in order { rule == at }
-  }
 
   placer = Placer.new(rule_count, constraints)
   if not placer.is_complete() { return :conflict(find_conflict(placer)) }
@@ -70,7 +66,8 @@ fn find_conflict(take checkpoint: Placer) -> List<Size> {
 pub spec fn Solution.is_right(self, rule_count: Int, constraints: [Constraint]) -> Bool {
   match self {
     :order(order) => is_order(order, rule_count)
-      and every constraint in constraints { constraint.is_met_by(order) }
+      and (every constraint in constraints { constraint.is_met_by(order) })
+      and passes_only_held_rules(order, constraints)
     :conflict(ids) => is_minimal_conflict(ids, rule_count, constraints)
   }
 }

@@ -27,7 +27,7 @@ pub spec fn Placer.is_valid(self) -> Bool {
     and @has_placed_a_leader_where_met()
     and @has_placed_no_leader_where_open()
     and @allows(@order)
-    and @has_kept_an_order_that_works()
+    and passes_only_held_rules(@order, @constraints)
 }
 
 pub proof fn complete_order_is_right(placer: Placer) {
@@ -71,23 +71,14 @@ proof fn next_rule_is_free(placer: Placer, order: [Size], next: Int) {
   claim placer.holds[order[next]] == 0
 }
 
-proof fn no_rule_is_passed_over(placer: Placer, first_ready: Size) {
+proof fn earlier_rules_are_held(placer: Placer, first_ready: Size) {
   require placer.is_valid(), placer.ready.first_from(0) == first_ready
+  claim passes_only_held_rules(placer.order + [first_ready], placer.constraints)
 
-  spec is_in_order = every constraint in placer.constraints { constraint.is_already_met() }
-  claim if is_in_order { first_ready == placer.order.size }
-
-  if is_in_order {
-    prove if first_ready < placer.order.size { placer.order[first_ready] == first_ready }
-    next = Size(placer.order.size)
-    prove every rule in 0..next { placer.order[rule] == rule }
-    prove every id, constraint in placer.constraints {
-      if placer.states[id] == :open {
-        every leader in constraint.leaders { leader >= next or placer.order[leader] != leader }
-      }
+  prove every rule: Size {
+    if rule < first_ready {
+      is_placed_or_held(rule, placer.order, placer.order.size, placer.constraints)
     }
-
-    prove placer.holds[next] == 0
   }
 }
 
@@ -130,12 +121,6 @@ spec fn Placer.has_placed_no_leader_where_open(self) -> Bool {
     if @states[id] == :open {
       every rule in @order { not @constraints[id].leaders.has(rule) }
     }
-  }
-}
-
-spec fn Placer.has_kept_an_order_that_works(self) -> Bool {
-  if every constraint in @constraints { constraint.is_already_met() } {
-    every at, rule in @order { rule == at }
   }
 }
 
