@@ -111,3 +111,58 @@ spec fn is_minimal_contradiction(
       can_satisfy(group.without(at), rule_count, trials, precedences)
     }
 }
+
+spec fn names_its_rules(precedence: Precedence, rule_count: Int) -> Bool {
+  0 <= precedence.earlier < rule_count and 0 <= precedence.later < rule_count
+}
+
+// The order gets each example in the group right, and honors the chosen precedences.
+spec fn satisfies_under(
+  order: [Size],
+  group: [Size],
+  chosen: [Size],
+  rule_count: Int,
+  trials: [Trial],
+  precedences: [Precedence],
+) -> Bool {
+  satisfies(order, group, rule_count, trials, [])
+    and every id in chosen { id < precedences.size and honors(order, precedences[id]) }
+}
+
+spec fn can_satisfy_under(
+  group: [Size],
+  chosen: [Size],
+  rule_count: Int,
+  trials: [Trial],
+  precedences: [Precedence],
+) -> Bool {
+  any order: List<Size> {
+    satisfies_under(order, group, chosen, rule_count, trials, precedences)
+  }
+}
+
+// The blamed precedences are enough to keep the group from being satisfied, and each is needed for
+// that.
+spec fn are_to_blame(
+  blamed: [Size],
+  group: [Size],
+  rule_count: Int,
+  trials: [Trial],
+  precedences: [Precedence],
+) -> Bool {
+  (every id in blamed { id < precedences.size })
+    and not can_satisfy_under(group, blamed, rule_count, trials, precedences)
+    and every at in 0..blamed.size {
+      can_satisfy_under(group, blamed.without(at), rule_count, trials, precedences)
+    }
+}
+
+spec fn is_first_unknown(id: Size, rule_count: Int, precedences: [Precedence]) -> Bool {
+  precedences.find_where(precedence => not names_its_rules(precedence, rule_count)) == id
+}
+
+// No order honors all of these, though their rules exist. Without any one of them, some order does.
+spec fn is_circle(ids: [Size], rule_count: Int, precedences: [Precedence]) -> Bool {
+  (every precedence in precedences { names_its_rules(precedence, rule_count) })
+    and are_to_blame(ids, [], rule_count, [], precedences)
+}

@@ -7,7 +7,7 @@ pub module
 
 part definitions, proofs/ruleorder
 
-import ./solver/constraint { Constraint, is_order, passes_only_held_rules }
+import ./solver/constraint { Constraint, is_ascending, is_order, passes_only_held_rules }
 import ./solver/delays { find_delays }
 import ./solver/solver
 
@@ -99,8 +99,15 @@ pub fn reorder<Condition: Copy, Input, Outcome: Copy + Equal, E>(
     is_minimal_contradiction(found.examples, rules.size, trials, precedences)
   }
 
-  // The precedences are refused just when no order could honor them.
+  // The precedences that it names are enough to cause it, and none of them can be spared.
+  claim if succeeds and result is :contradiction(found) {
+    are_to_blame(found.precedences, found.examples, rules.size, trials, precedences)
+  }
+
+  // The precedences are refused just when no order could honor them, and the right ones are named.
   claim fails == not can_honor(rules.size, precedences)
+  claim if fails PrecedenceError.unknown_rule(id) { is_first_unknown(id, rules.size, precedences) }
+  claim if fails PrecedenceError.circular(ids) { is_circle(ids, rules.size, precedences) }
   claim terminates
 
   proof working_order_satisfies_all(rules.size, trials, precedences)
@@ -120,18 +127,22 @@ pub fn reorder<Condition: Copy, Input, Outcome: Copy + Equal, E>(
   // These go last, so that all of them are in force while the solver decides which examples to
   // keep.
   constraints.append(fixed)
-  solution = solver.solve(rules.size, constraints)
-  proof solution_carries_over(solution, constraints, rules.size, trials, precedences)
-  match solution {
-    :order(order) => :ordered(Ordering {
-      rules: order.map(rule => rules[rule]),
-      moves: find_moves(order, constraints, examples.size),
-      order,
-    })
-    :conflict(ids) => :contradiction(Contradiction {
-      examples: examples_among(ids, examples.size),
-      precedences: precedences_among(ids, examples.size),
-    })
+  match solver.solve(rules.size, constraints) {
+    :order(order) => {
+      proof order_carries_over(order, constraints, rules.size, trials, precedences)
+      :ordered(Ordering {
+        rules: order.map(rule => rules[rule]),
+        moves: find_moves(order, constraints, examples.size),
+        order,
+      })
+    }
+    :conflict(ids) => {
+      group = examples_among(ids, examples.size)
+      blamed = precedences_among(ids, examples.size)
+      proof conflict_carries_over(group, ids, constraints, rules.size, trials, precedences)
+      proof blame_carries_over(blamed, group, ids, constraints, rules.size, trials, precedences)
+      :contradiction(Contradiction { examples: group, precedences: blamed })
+    }
   }
 }
 
@@ -139,6 +150,8 @@ fn fixed_constraints(precedences: [Precedence], rule_count: Size) -> List<Constr
     fails PrecedenceError {
   claim if succeeds { is_translation(result, rule_count, [], precedences) }
   claim fails == not can_honor(rule_count, precedences)
+  claim if fails :unknown_rule(id) { is_first_unknown(id, rule_count, precedences) }
+  claim if fails :circular(ids) { is_circle(ids, rule_count, precedences) }
 
   var constraints = List<Constraint>()
   for id, precedence in precedences {
@@ -150,7 +163,11 @@ fn fixed_constraints(precedences: [Precedence], rule_count: Size) -> List<Constr
     constraints.push(Constraint { leaders: [earlier], followers: [later] })
   }
 
-  if solver.solve(rule_count, constraints) is :conflict(ids) { fail :circular(ids) }
+  if solver.solve(rule_count, constraints) is :conflict(ids) {
+    proof blame_carries_over(ids, [], ids, constraints, rule_count, [], precedences)
+    fail :circular(ids)
+  }
+
   constraints
 }
 
@@ -196,9 +213,13 @@ fn find_moves(order: [Size], constraints: [Constraint], example_count: Size) -> 
 }
 
 fn examples_among(constraint_ids: [Size], example_count: Size) -> List<Size> {
+  claim if is_ascending(constraint_ids) { is_examples_of(result, constraint_ids, example_count) }
+
   constraint_ids.filter(id => id < example_count)
 }
 
 fn precedences_among(constraint_ids: [Size], example_count: Size) -> List<Size> {
+  claim if is_ascending(constraint_ids) { is_precedences_of(result, constraint_ids, example_count) }
+
   constraint_ids.filter_map(id => Size.of(id - example_count))
 }

@@ -38,7 +38,7 @@ spec fn enforces(constraint: Constraint, precedence: Precedence, rule_count: Int
     and constraint.followers is [follower]
     and leader == precedence.earlier
     and follower == precedence.later
-    and follower < rule_count
+    and names_its_rules(precedence, rule_count)
 }
 
 // There's a constraint for each trial, and then one for each precedence.
@@ -84,60 +84,45 @@ proof fn first_match_decides(constraint: Constraint, trial: Trial, order: [Size]
   }
 }
 
-proof fn solution_carries_over(
-  solution: solver.Solution,
+proof fn order_carries_over(
+  order: [Size],
   constraints: [Constraint],
   rule_count: Int,
   trials: [Trial],
   precedences: [Precedence],
 ) {
-  require is_translation(constraints, rule_count, trials, precedences),
-    solution.is_right(rule_count, constraints)
-  claim if solution is :order(order) {
-    works(order, rule_count, trials, precedences)
-      and is_preferred(order, rule_count, trials, precedences)
+  require is_translation(constraints, rule_count, trials, precedences), order.size <= 1 << 48
+  require is_order(order, rule_count), passes_only_held_rules(order, constraints)
+  require every constraint in constraints { constraint.is_met_by(order) }
+  claim works(order, rule_count, trials, precedences)
+  claim is_preferred(order, rule_count, trials, precedences)
+  claim if already_works(rule_count, trials, precedences) { is_unchanged(order) }
+
+  prove every other: List<Size> {
+    if works(other, rule_count, trials, precedences) { is_preferred_to(order, other) }
+  } by {
+    each_constraint_decides(other, constraints, rule_count, trials, precedences)
+    earliest_rules_are_preferred(order, other, constraints, rule_count)
   }
 
-  claim if solution is :order(order) and already_works(rule_count, trials, precedences) {
-    is_unchanged(order)
-  }
-
-  claim if solution is :conflict(ids) {
-    is_minimal_contradiction(ids.filter(id => id < trials.size), rule_count, trials, precedences)
-  }
-
-  if solution is :order(order) {
-    prove every other: List<Size> {
-      if works(other, rule_count, trials, precedences) { is_preferred_to(order, other) }
-    } by {
-      working_order_meets_all(other, constraints, rule_count, trials, precedences)
-      earliest_rules_are_preferred(order, other, constraints, rule_count)
-    }
-
-    prove every other: List<Size> {
-      if is_unchanged(other) and works(other, rule_count, trials, precedences) {
-        is_unchanged(order)
-      }
-    } by {
-      none_is_preferred_to_the_current(order, other, rule_count, rule_count)
-    }
-  }
-
-  if solution is :conflict(ids) {
-    group = ids.filter(id => id < trials.size)
-    conflict_carries_over(group, ids, constraints, rule_count, trials, precedences)
-    prove every at in 0..group.size {
-      can_satisfy(group.without(at), rule_count, trials, precedences)
-    } by {
-      example_is_needed(at, group, ids, constraints, rule_count, trials, precedences)
-    }
+  prove every other: List<Size> {
+    if is_unchanged(other) and works(other, rule_count, trials, precedences) { is_unchanged(order) }
+  } by {
+    none_is_preferred_to_the_current(order, other, rule_count, rule_count)
   }
 }
 
 spec fn is_examples_of(group: [Size], ids: [Size], example_count: Int) -> Bool {
-  (every id: Size { group.has(id) == (ids.has(id) and id < example_count) })
-    and every at, id in group {
-      every earlier in 0..at { group[earlier] < id }
+  is_ascending(group) and every id: Size { group.has(id) == (ids.has(id) and id < example_count) }
+}
+
+spec fn is_precedences_of(chosen: [Size], ids: [Size], example_count: Int) -> Bool {
+  is_ascending(chosen)
+    and (every id in chosen {
+      any member in ids { member == example_count + id }
+    })
+    and every member in ids {
+      member < example_count or any id in chosen { member == example_count + id }
     }
 }
 
@@ -151,8 +136,22 @@ proof fn conflict_carries_over(
 ) {
   require is_translation(constraints, rule_count, trials, precedences),
     is_examples_of(group, ids, trials.size)
-  require not solver.can_meet(ids, constraints.size, rule_count, constraints)
-  claim not can_satisfy(group, rule_count, trials, precedences)
+  require solver.is_minimal_conflict(ids, rule_count, constraints)
+  claim is_minimal_contradiction(group, rule_count, trials, precedences)
+
+  prove every order: List<Size> {
+    if satisfies(order, group, rule_count, trials, precedences) {
+      solver.meets(order, ids, constraints.size, constraints)
+    }
+  } by {
+    each_constraint_decides(order, constraints, rule_count, trials, precedences)
+  }
+
+  prove every at in 0..group.size {
+    can_satisfy(group.without(at), rule_count, trials, precedences)
+  } by {
+    example_is_needed(at, group, ids, constraints, rule_count, trials, precedences)
+  }
 }
 
 proof fn example_is_needed(
@@ -187,24 +186,96 @@ proof fn working_order_satisfies_all(rule_count: Int, trials: [Trial], precedenc
   }
 }
 
-proof fn working_order_meets_all(
+proof fn each_constraint_decides(
   order: [Size],
   constraints: [Constraint],
   rule_count: Int,
   trials: [Trial],
   precedences: [Precedence],
 ) {
-  require is_translation(constraints, rule_count, trials, precedences)
-  require works(order, rule_count, trials, precedences)
-  claim every constraint in constraints { constraint.is_met_by(order) }
+  require is_translation(constraints, rule_count, trials, precedences), is_order(order, rule_count)
+  require order.size <= 1 << 48
+  claim every id, constraint in constraints {
+    constraint.is_met_by(order)
+      == if id < trials.size {
+        gets_right(order, trials[id])
+      } else {
+        honors(order, precedences[id - trials.size])
+      }
+  }
 
-  // Taking the two kinds apart keeps this proof quick.
-  prove every id, constraint in constraints { constraint.is_met_by(order) } by {
-    if id < trials.size {
-      prove stands_for(constraint, trials[id])
-    } else {
-      prove enforces(constraint, precedences[id - trials.size], rule_count)
-      prove honors(order, precedences[id - trials.size])
+  prove every id, constraint in constraints {
+    if id >= trials.size {
+      constraint.is_met_by(order) == honors(order, precedences[id - trials.size])
+    }
+  } by {
+    precedence_decides(constraint, precedences[id - trials.size], order, rule_count)
+  }
+}
+
+proof fn precedence_decides(
+  constraint: Constraint,
+  precedence: Precedence,
+  order: [Size],
+  rule_count: Int,
+) {
+  require enforces(constraint, precedence, rule_count), is_order(order, rule_count)
+  claim constraint.is_met_by(order) == honors(order, precedence)
+}
+
+proof fn blame_carries_over(
+  blamed: [Size],
+  group: [Size],
+  ids: [Size],
+  constraints: [Constraint],
+  rule_count: Int,
+  trials: [Trial],
+  precedences: [Precedence],
+) {
+  require is_translation(constraints, rule_count, trials, precedences)
+  require is_examples_of(group, ids, trials.size), is_precedences_of(blamed, ids, trials.size)
+  require solver.is_minimal_conflict(ids, rule_count, constraints)
+  claim are_to_blame(blamed, group, rule_count, trials, precedences)
+
+  prove every order: List<Size> {
+    if satisfies_under(order, group, blamed, rule_count, trials, precedences) {
+      solver.meets(order, ids, constraints.size, constraints)
+    }
+  } by {
+    each_constraint_decides(order, constraints, rule_count, trials, precedences)
+  }
+
+  prove every at in 0..blamed.size {
+    can_satisfy_under(group, blamed.without(at), rule_count, trials, precedences)
+  } by {
+    precedence_is_needed(at, blamed, group, ids, constraints, rule_count, trials, precedences)
+  }
+}
+
+proof fn precedence_is_needed(
+  at: Int,
+  blamed: [Size],
+  group: [Size],
+  ids: [Size],
+  constraints: [Constraint],
+  rule_count: Int,
+  trials: [Trial],
+  precedences: [Precedence],
+) {
+  require is_translation(constraints, rule_count, trials, precedences)
+  require is_examples_of(group, ids, trials.size), is_precedences_of(blamed, ids, trials.size)
+  require 0 <= at < blamed.size, solver.is_minimal_conflict(ids, rule_count, constraints)
+  claim can_satisfy_under(group, blamed.without(at), rule_count, trials, precedences)
+
+  if ids.find_where(member => member == trials.size + blamed[at]) is some(place) {
+    prove every order: List<Size> {
+      if is_order(order, rule_count)
+          and solver.meets(order, ids[..place], ids[place] + 1, constraints) {
+        satisfies_under(order, group, blamed.without(at), rule_count, trials, precedences)
+      }
+    } by {
+      each_constraint_decides(order, constraints, rule_count, trials, precedences)
+      prove every member in ids { member == ids[place] or constraints[member].is_met_by(order) }
     }
   }
 }

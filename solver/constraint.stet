@@ -49,3 +49,9 @@ pub spec fn is_order(order: [Size], rule_count: Int) -> Bool {
       any placed in order { placed == rule }
     }
 }
+
+pub spec fn is_ascending(ids: [Size]) -> Bool {
+  every at, id in ids {
+    every earlier in 0..at { ids[earlier] < id }
+  }
+}
