@@ -73,6 +73,62 @@ spec fn already_works(rule_count: Int, trials: [Trial], precedences: [Precedence
   }
 }
 
+// Where the first rule that passed this one is, if any rule did.
+spec fn first_passer(order: [Size], position: Int) -> Size? {
+  if not 0 <= position < order.size { return none }
+  order[..position].find_where(other => other > order[position])
+}
+
+// There's one move for each rule that was passed and for no other, in the old list's order.
+spec fn lists_passed_rules(moves: [Move], order: [Size]) -> Bool {
+  (every move in moves {
+    first_passer(order, move.to) is not none and order[move.to] == move.from
+  })
+    and (every at, move in moves {
+      every earlier in 0..at { moves[earlier].from < move.from }
+    })
+    and every position, rule in order {
+      if first_passer(order, position) is not none {
+        any move in moves { move.from == rule }
+      }
+    }
+}
+
+// The order, with the rule at this position put back just ahead of the first rule that passed it.
+spec fn put_back(order: [Size], position: Int) -> [Size] {
+  passer = first_passer(order, position) else return order
+  order[..passer] + [order[position]] + order[passer..position] + order[position + 1..]
+}
+
+// It names just what would go wrong if it were undone, once each, and something would.
+spec fn is_explained(
+  move: Move,
+  order: [Size],
+  trials: [Trial],
+  precedences: [Precedence],
+) -> Bool {
+  undone = put_back(order, move.to)
+  move.examples.size + move.precedences.size > 0
+    and is_ascending(move.examples)
+    and is_ascending(move.precedences)
+    and (every id: Size {
+      move.examples.has(id) == (id < trials.size and not gets_right(undone, trials[id]))
+    })
+    and every id: Size {
+      move.precedences.has(id) == (id < precedences.size and not honors(undone, precedences[id]))
+    }
+}
+
+spec fn are_moves_of(
+  moves: [Move],
+  order: [Size],
+  trials: [Trial],
+  precedences: [Precedence],
+) -> Bool {
+  lists_passed_rules(moves, order)
+    and every move in moves { is_explained(move, order, trials, precedences) }
+}
+
 // Some order honors every precedence, and gets each example in the group right.
 spec fn can_satisfy(
   group: [Size],

@@ -7,8 +7,10 @@ pub module
 
 part definitions, proofs/ruleorder
 
-import ./solver/constraint { Constraint, is_ascending, is_order, passes_only_held_rules }
-import ./solver/delays { find_delays }
+import ./solver/constraint {
+  Constraint, has_no_repeat, is_ascending, is_order, is_placed_or_held, passes_only_held_rules,
+}
+import ./solver/delays { Delay, are_delays_of, find_delays, turn_of }
 import ./solver/solver
 
 // The first rule whose condition matches an input decides that input's outcome.
@@ -89,9 +91,15 @@ pub fn reorder<Condition: Copy, Input, Outcome: Copy + Equal, E>(
     is_preferred(found.order, rules.size, trials, precedences)
   }
 
+  // Its moves are just the rules that were passed, each with all that called for it, and nothing
+  // else.
+  claim if succeeds and result is :ordered(found) {
+    are_moves_of(found.moves, found.order, trials, precedences)
+  }
+
   // An order that already works is left unchanged.
   claim if already_works(rules.size, trials, precedences) {
-    succeeds and result is :ordered(found) and is_unchanged(found.order)
+    succeeds and result is :ordered(found) and is_unchanged(found.order) and found.moves.is_empty()
   }
 
   // A contradiction is real, and disappears if any one of its examples is removed.
@@ -130,11 +138,9 @@ pub fn reorder<Condition: Copy, Input, Outcome: Copy + Equal, E>(
   match solver.solve(rules.size, constraints) {
     :order(order) => {
       proof order_carries_over(order, constraints, rules.size, trials, precedences)
-      :ordered(Ordering {
-        rules: order.map(rule => rules[rule]),
-        moves: find_moves(order, constraints, examples.size),
-        order,
-      })
+      moves = find_moves(order, constraints, examples.size)
+      proof moves_carry_over(moves, order, constraints, trials, precedences)
+      :ordered(Ordering { rules: order.map(rule => rules[rule]), order, moves })
     }
     :conflict(ids) => {
       group = examples_among(ids, examples.size)
@@ -189,6 +195,7 @@ fn constraint_for<Condition, Input, Outcome: Equal, E>(
     // So far, the leaders are the rules that are right, and the followers those that are wrong.
     invariant lists_verdicts(leaders, :right, trial, at)
       and lists_verdicts(followers, :wrong, trial, at)
+    invariant is_ascending(followers)
 
     if not matches(rule.condition, example.input) { continue }
     if rule.outcome == example.approved { leaders.push(at) } else { followers.push(at) }
@@ -204,12 +211,28 @@ fn constraint_for<Condition, Input, Outcome: Equal, E>(
 }
 
 fn find_moves(order: [Size], constraints: [Constraint], example_count: Size) -> List<Move> {
-  find_delays(order, constraints).map(delay => Move {
+  proved require is_order(order, order.size)
+  proved require every constraint in constraints {
+    constraint.fits(order.size) and constraint.is_met_by(order)
+  }
+
+  claim lists_passed_rules(result, order)
+  claim every move in result { names_its_holds(move, order, constraints, example_count) }
+
+  delays = find_delays(order, constraints)
+  moves = delays.map(delay => Move {
     from: delay.rule,
     to: delay.position,
     examples: examples_among(delay.held_by, example_count),
     precedences: precedences_among(delay.held_by, example_count),
   })
+
+  proof delays_are_the_passed_rules(moves, delays, order, constraints)
+  prove every at, move in moves { names_its_holds(move, order, constraints, example_count) } by {
+    holds_carry_over(move, delays[at], order, constraints, example_count)
+  }
+
+  moves
 }
 
 fn examples_among(constraint_ids: [Size], example_count: Size) -> List<Size> {

@@ -11,7 +11,8 @@ spec fn lists_verdicts(rules: [Size], verdict: Verdict, trial: Trial, end: Int) 
 }
 
 spec fn has_verdicts_of(constraint: Constraint, trial: Trial) -> Bool {
-  lists_verdicts(constraint.leaders, :right, trial, trial.verdicts.size)
+  is_ascending(constraint.followers)
+    and lists_verdicts(constraint.leaders, :right, trial, trial.verdicts.size)
     and lists_verdicts(constraint.followers, :wrong, trial, trial.verdicts.size)
 }
 
@@ -20,7 +21,7 @@ spec fn has_a_chance(constraint: Constraint, trial: Trial) -> Bool {
 }
 
 spec fn stands_for(constraint: Constraint, trial: Trial) -> Bool {
-  (every rule in constraint.followers { rule < trial.verdicts.size }) and every order: List<Size> {
+  constraint.fits(trial.verdicts.size) and every order: List<Size> {
     if is_order(order, trial.verdicts.size) {
       constraint.is_met_by(order) == gets_right(order, trial)
     }
@@ -280,15 +281,6 @@ proof fn precedence_is_needed(
   }
 }
 
-proof fn has_no_repeat(order: [Size], rule_count: Int) {
-  require is_order(order, rule_count)
-  claim every at, rule in order {
-    every above in 0..at { order[above] != rule }
-  }
-
-  pigeonhole(range_list(0, rule_count), rule => rule, order.map(each => Int(each)))
-}
-
 // An earlier rule would have been held back at that position, in the other order too.
 proof fn earliest_rules_are_preferred(
   order: [Size],
@@ -320,4 +312,154 @@ proof fn none_is_preferred_to_the_current(
     prove order[end - 1] <= current[end - 1]
     prove order[order[end - 1]] == order[end - 1]
   }
+}
+
+spec fn is_held_by(id: Int, rule: Size, order: [Size], constraints: [Constraint]) -> Bool {
+  0 <= id < constraints.size and constraints[id].holds_back(rule, order, turn_of(rule, order))
+}
+
+spec fn names_its_holds(
+  move: Move,
+  order: [Size],
+  constraints: [Constraint],
+  example_count: Int,
+) -> Bool {
+  is_ascending(move.examples)
+    and is_ascending(move.precedences)
+    and (every id: Size {
+      move.examples.has(id)
+        == (id < example_count and is_held_by(id, move.from, order, constraints))
+    })
+    and every id: Size {
+      move.precedences.has(id) == is_held_by(example_count + id, move.from, order, constraints)
+    }
+}
+
+proof fn delays_are_the_passed_rules(
+  moves: [Move],
+  delays: [Delay],
+  order: [Size],
+  constraints: [Constraint],
+) {
+  require is_order(order, order.size),
+    are_delays_of(delays, order, constraints),
+    moves.size == delays.size
+  require every at, move in moves {
+    move.from == delays[at].rule and move.to == delays[at].position
+  }
+
+  claim lists_passed_rules(moves, order)
+
+  prove every position, rule in order {
+    (first_passer(order, position) is not none) == (turn_of(rule, order) < position)
+  } by {
+    passer_took_its_turn(order, position)
+  }
+}
+
+proof fn holds_carry_over(
+  move: Move,
+  delay: Delay,
+  order: [Size],
+  constraints: [Constraint],
+  example_count: Size,
+) {
+  require move.from == delay.rule,
+    delay.lists_holds(order, constraints, constraints.size),
+    constraints.size <= 1 << 48
+  require is_examples_of(move.examples, delay.held_by, example_count)
+  require is_precedences_of(move.precedences, delay.held_by, example_count)
+  claim names_its_holds(move, order, constraints, example_count)
+
+  prove every id in delay.held_by { is_held_by(id, move.from, order, constraints) }
+  prove every id: Size {
+    if is_held_by(example_count + id, move.from, order, constraints) { move.precedences.has(id) }
+  } by {
+    prove delay.held_by.has(Size(example_count + id))
+  }
+}
+
+proof fn moves_carry_over(
+  moves: [Move],
+  order: [Size],
+  constraints: [Constraint],
+  trials: [Trial],
+  precedences: [Precedence],
+) {
+  require is_translation(constraints, order.size, trials, precedences),
+    order.size <= 1 << 48,
+    constraints.size <= 1 << 48
+  require is_order(order, order.size), passes_only_held_rules(order, constraints)
+  require every constraint in constraints { constraint.is_met_by(order) }
+  require lists_passed_rules(moves, order)
+  require every move in moves { names_its_holds(move, order, constraints, trials.size) }
+  claim are_moves_of(moves, order, trials, precedences)
+  claim if is_unchanged(order) { moves.size == 0 }
+
+  prove every move in moves { is_explained(move, order, trials, precedences) } by {
+    holds_explain(move, order, constraints, trials, precedences)
+  }
+
+  if moves.size > 0 { prove first_passer(order, moves[0].to) is not none }
+}
+
+proof fn holds_explain(
+  move: Move,
+  order: [Size],
+  constraints: [Constraint],
+  trials: [Trial],
+  precedences: [Precedence],
+) {
+  require is_translation(constraints, order.size, trials, precedences),
+    order.size <= 1 << 48,
+    constraints.size <= 1 << 48
+  require is_order(order, order.size), passes_only_held_rules(order, constraints)
+  require every constraint in constraints { constraint.is_met_by(order) }
+  require first_passer(order, move.to) is not none, order[move.to] == move.from
+  require names_its_holds(move, order, constraints, trials.size)
+  claim is_explained(move, order, trials, precedences)
+
+  undone = put_back(order, move.to)
+  putting_back_keeps_each_rule(order, move.to)
+  each_constraint_decides(undone, constraints, order.size, trials, precedences)
+  prove every id, constraint in constraints {
+    constraint.is_met_by(undone) == not is_held_by(id, move.from, order, constraints)
+  } by {
+    putting_back_breaks_its_holds(constraint, order, move.to)
+  }
+
+  passer_took_its_turn(order, move.to)
+  turn = turn_of(move.from, order)
+  prove is_placed_or_held(move.from, order, turn, constraints)
+  if constraints.find_where(constraint => constraint.holds_back(move.from, order, turn))
+      is some(id) {
+    prove if id < trials.size {
+      move.examples.has(id)
+    } else {
+      move.precedences.has(Size(id - trials.size))
+    }
+  }
+}
+
+proof fn passer_took_its_turn(order: [Size], position: Int) {
+  require is_order(order, order.size), 0 <= position < order.size
+  claim turn_of(order[position], order) == (first_passer(order, position) else position)
+
+  has_no_repeat(order, order.size)
+}
+
+proof fn putting_back_keeps_each_rule(order: [Size], position: Int) {
+  require is_order(order, order.size)
+  claim is_order(put_back(order, position), order.size)
+}
+
+// Every other rule still has above it all that it had.
+proof fn putting_back_breaks_its_holds(constraint: Constraint, order: [Size], position: Int) {
+  require is_order(order, order.size),
+    constraint.is_met_by(order),
+    first_passer(order, position) is not none
+  claim constraint.is_met_by(put_back(order, position))
+    == not constraint.holds_back(order[position], order, turn_of(order[position], order))
+
+  passer_took_its_turn(order, position)
 }

@@ -6,6 +6,13 @@
 // misjudge it. A fixed precedence has one of each.
 pub data Constraint { leaders: List<Size>, followers: List<Size> }
 
+// It names only rules in the list, and no follower twice.
+pub spec fn Constraint.fits(self, rule_count: Int) -> Bool {
+  (every rule in @leaders { rule < rule_count })
+    and (every rule in @followers { rule < rule_count })
+    and is_ascending(@followers)
+}
+
 // The order may be unfinished, and then this is about the followers that it has so far.
 pub spec fn Constraint.is_met_by(self, order: [Size]) -> Bool {
   every at in 0..order.size {
@@ -54,4 +61,13 @@ pub spec fn is_ascending(ids: [Size]) -> Bool {
   every at, id in ids {
     every earlier in 0..at { ids[earlier] < id }
   }
+}
+
+pub proof fn has_no_repeat(order: [Size], rule_count: Int) {
+  require is_order(order, rule_count)
+  claim every at, rule in order {
+    every above in 0..at { order[above] != rule }
+  }
+
+  pigeonhole(range_list(0, rule_count), rule => rule, order.map(each => Int(each)))
 }

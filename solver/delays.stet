@@ -1,6 +1,6 @@
 // Explains an order that the solver found: which rules it passed over, and why.
 
-import ./constraint { Constraint }
+import ./constraint { Constraint, has_no_repeat, is_ascending, is_order }
 
 // A rule that was passed over, where it ended up, and the constraints that were holding it back
 // when its turn came.
@@ -8,25 +8,126 @@ pub data Delay { rule: Size, position: Size, held_by: List<Size> }
 
 // Returns the delays, in the rules' current order.
 pub fn find_delays(order: [Size], constraints: [Constraint]) -> List<Delay> {
-  // A rule's turn is the first position that went to it, or to a rule that used to follow it.
-  var positions = List.filled(order.size, Size(0)), turns = List<Size>()
-  for position, rule in order {
-    positions[rule] = position
-    while turns.size <= rule { turns.push(position) }
+  proved require is_order(order, order.size)
+  proved require every constraint in constraints {
+    constraint.fits(order.size) and constraint.is_met_by(order)
   }
 
+  claim are_delays_of(result, order, constraints)
+
+  positions = find_positions(order)
+  turns = find_turns(order)
   var delays =
     List.filled_by(order.size, rule => Delay { rule, position: positions[rule], held_by: [] })
   for id, constraint in constraints {
+    invariant delays.size == order.size
+    invariant every rule, delay in delays {
+      delay.rule == rule
+        and delay.position == positions[rule]
+        and delay.lists_holds(order, constraints, id)
+    }
+
     if constraint.followers.is_empty() { continue }
     met_at = constraint.leaders.map(rule => positions[rule]).min()
       else panic("a constraint that's met has a leader for its followers")
 
-    for rule in constraint.followers {
+    prove every rule in constraint.followers {
+      constraint.holds_back(rule, order, turn_of(rule, order)) == (turns[rule] <= met_at)
+    }
+
+    for at, rule in constraint.followers {
+      invariant delays.size == order.size
+      invariant every other, delay in delays {
+        delay.rule == other
+          and delay.position == positions[other]
+          and delay.lists_holds(
+            order,
+            constraints,
+            if constraint.followers[..at].has(delay.rule) { id + 1 } else { id },
+          )
+      }
+
       if turns[rule] <= met_at { delays[rule].held_by.push(id) }
     }
   }
 
   delays.retain(delay => delay.position > turns[delay.rule])
   delays
+}
+
+fn find_positions(order: [Size]) -> List<Size> {
+  proved require is_order(order, order.size)
+  claim result.size == order.size
+  claim every position, rule in order { result[rule] == position }
+  claim every rule, position in result { position < order.size and order[position] == rule }
+
+  proof has_no_repeat(order, order.size)
+  var positions = List.filled(order.size, Size(0))
+  for position, rule in order {
+    invariant every done in 0..position { positions[order[done]] == done }
+
+    positions[rule] = position
+  }
+
+  positions
+}
+
+fn find_turns(order: [Size]) -> List<Size> {
+  proved require is_order(order, order.size)
+  claim result.size == order.size
+  claim every rule, turn in result { turn == turn_of(rule, order) }
+
+  var turns = List<Size>()
+  for position, rule in order {
+    invariant turns.size <= order.size and every done in 0..position { order[done] < turns.size }
+    invariant every earlier, turn in turns { turn == turn_of(earlier, order) }
+
+    while turns.size <= rule {
+      invariant turns.size <= order.size and every done in 0..position { order[done] < turns.size }
+      invariant every earlier, turn in turns { turn == turn_of(earlier, order) }
+
+      turns.push(position)
+    }
+  }
+
+  prove if order.size > 0 {
+    any rule in order { rule == order.size - 1 }
+  }
+
+  turns
+}
+
+// The claims above are written in terms of these definitions, which are never compiled.
+
+// A rule's turn is the first position that went to it, or to a rule that used to follow it.
+pub spec fn turn_of(rule: Int, order: [Size]) -> Int {
+  order.find_where(placed => placed >= rule) else order.size
+}
+
+// It lists just those of the constraints before `end` that held it back at its turn.
+pub spec fn Delay.lists_holds(self, order: [Size], constraints: [Constraint], end: Int) -> Bool {
+  is_ascending(@held_by) and every id: Size {
+    @held_by.has(id)
+      == (id < end
+        and id < constraints.size
+        and constraints[id].holds_back(@rule, order, turn_of(@rule, order)))
+  }
+}
+
+pub spec fn Delay.is_right(self, order: [Size], constraints: [Constraint]) -> Bool {
+  turn_of(@rule, order) < @position < order.size
+    and order[@position] == @rule
+    and @lists_holds(order, constraints, constraints.size)
+}
+
+pub spec fn are_delays_of(delays: [Delay], order: [Size], constraints: [Constraint]) -> Bool {
+  (every delay in delays { delay.is_right(order, constraints) })
+    and (every at, delay in delays {
+      every earlier in 0..at { delays[earlier].rule < delay.rule }
+    })
+    and every position, rule in order {
+      if turn_of(rule, order) < position {
+        any delay in delays { delay.rule == rule }
+      }
+    }
 }
