@@ -18,3 +18,4 @@ SPEC.md leaves these open. Each says what the package does today.
 7. Every move comes with the examples or precedences that called for it.
 8. No working order is closer to mine, from the top down, than the one that I get back.
 9. The precedences that I'm told to look at are enough to cause the trouble, and each is needed for it.
+10. No input makes the package panic or run forever.

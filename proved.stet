@@ -12,3 +12,18 @@ pub fn reorder_any_table(
 ) -> Answer<List<Int>, Int> {
   reorder(rules, examples, precedences, (inputs, input) => inputs.has(input), fallback)
 }
+
+pub data Unreadable { input: Int }
+
+// The same, for a match function that fails on some inputs of each condition.
+pub fn reorder_any_failing_table(
+  rules: [Rule<(List<Int>, List<Int>), Int>],
+  examples: [Example<Int, Int>],
+  precedences: [Precedence],
+  fallback: Int?,
+) -> Answer<(List<Int>, List<Int>), Int> {
+  reorder(rules, examples, precedences, ((matched, unreadable), input) => {
+    if unreadable.has(input) { fail Unreadable { input } }
+    matched.has(input)
+  }, fallback)
+}

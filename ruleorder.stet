@@ -5,12 +5,14 @@
 
 pub module
 
+must not panic
+
 part definitions, proofs/ruleorder
 
 import ./solver/constraint {
   Constraint, has_no_repeat, is_ascending, is_order, is_placed_or_held, passes_only_held_rules,
 }
-import ./solver/delays { Delay, are_delays_of, find_delays, turn_of }
+import ./solver/delays { Delay, are_delays_of, turn_of }
 import ./solver/solver
 
 // The first rule whose condition matches an input decides that input's outcome.
@@ -112,16 +114,32 @@ pub fn reorder<Condition: Copy, Input, Outcome: Copy + Equal, E>(
     are_to_blame(found.precedences, found.examples, rules.size, trials, precedences)
   }
 
-  // The precedences are refused just when no order could honor them, and the right ones are named.
-  claim fails == not can_honor(rules.size, precedences)
-  claim if fails PrecedenceError.unknown_rule(id) { is_first_unknown(id, rules.size, precedences) }
-  claim if fails PrecedenceError.circular(ids) { is_circle(ids, rules.size, precedences) }
+  // The precedences are refused if no order could honor them, and the right ones are named. The
+  // only other way to fail is for `matches` to.
+  spec is_refused = not can_honor(rules.size, precedences)
+  claim if is_refused { fails PrecedenceError }
+  claim if is_refused and fails PrecedenceError.unknown_rule(id) {
+    is_first_unknown(id, rules.size, precedences)
+  }
+
+  claim if is_refused and fails PrecedenceError.circular(ids) {
+    is_circle(ids, rules.size, precedences)
+  }
+
+  claim if fails and not is_refused {
+    any example in examples {
+      any rule in rules { matches(rule.condition, example.input) fails }
+    }
+  }
+
   claim terminates
 
   proof working_order_satisfies_all(rules.size, trials, precedences)
   fixed = fixed_constraints(precedences, rules.size)
   var constraints = List<Constraint>()
   for id, example in examples {
+    invariant constraints.all(each => each.fits(rules.size))
+
     // An order meets one of these constraints just when it gets that example right.
     invariant constraints.size == id
       and every done in 0..id { stands_for(constraints[done], trials[done]) }
@@ -136,10 +154,10 @@ pub fn reorder<Condition: Copy, Input, Outcome: Copy + Equal, E>(
   // keep.
   constraints.append(fixed)
   match solver.solve(rules.size, constraints) {
-    :order(order) => {
+    :order(order, delays) => {
       proof order_carries_over(order, constraints, rules.size, trials, precedences)
-      moves = find_moves(order, constraints, examples.size)
-      proof moves_carry_over(moves, order, constraints, trials, precedences)
+      moves = delays.map(delay => move_for(delay, examples.size))
+      proof moves_carry_over(moves, delays, order, constraints, trials, precedences)
       :ordered(Ordering { rules: order.map(rule => rules[rule]), order, moves })
     }
     :conflict(ids) => {
@@ -154,6 +172,7 @@ pub fn reorder<Condition: Copy, Input, Outcome: Copy + Equal, E>(
 
 fn fixed_constraints(precedences: [Precedence], rule_count: Size) -> List<Constraint>
     fails PrecedenceError {
+  claim if succeeds { result.all(constraint => constraint.fits(rule_count)) }
   claim if succeeds { is_translation(result, rule_count, [], precedences) }
   claim fails == not can_honor(rule_count, precedences)
   claim if fails :unknown_rule(id) { is_first_unknown(id, rule_count, precedences) }
@@ -161,7 +180,7 @@ fn fixed_constraints(precedences: [Precedence], rule_count: Size) -> List<Constr
 
   var constraints = List<Constraint>()
   for id, precedence in precedences {
-    invariant constraints.size == id
+    invariant constraints.size == id and constraints.all(each => each.fits(rule_count))
     invariant every done in 0..id { enforces(constraints[done], precedences[done], rule_count) }
 
     Precedence { earlier, later } = precedence
@@ -186,8 +205,13 @@ fn constraint_for<Condition, Input, Outcome: Equal, E>(
 ) -> Constraint? fails E {
   spec trial = trial_of(example, rules, matches, fallback)
 
+  claim if succeeds and result is some(constraint) { constraint.fits(rules.size) }
   claim if succeeds {
     if result is some(constraint) { stands_for(constraint, trial) } else { is_hopeless(trial) }
+  }
+
+  claim if fails {
+    any rule in rules { matches(rule.condition, example.input) fails }
   }
 
   var leaders = List<Size>(), followers = List<Size>()
@@ -195,7 +219,8 @@ fn constraint_for<Condition, Input, Outcome: Equal, E>(
     // So far, the leaders are the rules that are right, and the followers those that are wrong.
     invariant lists_verdicts(leaders, :right, trial, at)
       and lists_verdicts(followers, :wrong, trial, at)
-    invariant is_ascending(followers)
+    invariant leaders.all(leader => leader < at) and followers.all(follower => follower < at)
+    invariant every next in 1..followers.size { followers[next - 1] < followers[next] }
 
     if not matches(rule.condition, example.input) { continue }
     if rule.outcome == example.approved { leaders.push(at) } else { followers.push(at) }
@@ -210,29 +235,15 @@ fn constraint_for<Condition, Input, Outcome: Equal, E>(
   }
 }
 
-fn find_moves(order: [Size], constraints: [Constraint], example_count: Size) -> List<Move> {
-  proved require is_order(order, order.size)
-  proved require every constraint in constraints {
-    constraint.fits(order.size) and constraint.is_met_by(order)
-  }
+fn move_for(delay: Delay, example_count: Size) -> Move {
+  claim is_move_for(result, delay, example_count)
 
-  claim lists_passed_rules(result, order)
-  claim every move in result { names_its_holds(move, order, constraints, example_count) }
-
-  delays = find_delays(order, constraints)
-  moves = delays.map(delay => Move {
+  Move {
     from: delay.rule,
     to: delay.position,
     examples: examples_among(delay.held_by, example_count),
     precedences: precedences_among(delay.held_by, example_count),
-  })
-
-  proof delays_are_the_passed_rules(moves, delays, order, constraints)
-  prove every at, move in moves { names_its_holds(move, order, constraints, example_count) } by {
-    holds_carry_over(move, delays[at], order, constraints, example_count)
   }
-
-  moves
 }
 
 fn examples_among(constraint_ids: [Size], example_count: Size) -> List<Size> {

@@ -11,8 +11,7 @@ spec fn lists_verdicts(rules: [Size], verdict: Verdict, trial: Trial, end: Int) 
 }
 
 spec fn has_verdicts_of(constraint: Constraint, trial: Trial) -> Bool {
-  is_ascending(constraint.followers)
-    and lists_verdicts(constraint.leaders, :right, trial, trial.verdicts.size)
+  lists_verdicts(constraint.leaders, :right, trial, trial.verdicts.size)
     and lists_verdicts(constraint.followers, :wrong, trial, trial.verdicts.size)
 }
 
@@ -21,7 +20,7 @@ spec fn has_a_chance(constraint: Constraint, trial: Trial) -> Bool {
 }
 
 spec fn stands_for(constraint: Constraint, trial: Trial) -> Bool {
-  constraint.fits(trial.verdicts.size) and every order: List<Size> {
+  every order: List<Size> {
     if is_order(order, trial.verdicts.size) {
       constraint.is_met_by(order) == gets_right(order, trial)
     }
@@ -318,6 +317,15 @@ spec fn is_held_by(id: Int, rule: Size, order: [Size], constraints: [Constraint]
   0 <= id < constraints.size and constraints[id].holds_back(rule, order, turn_of(rule, order))
 }
 
+spec fn is_move_for(move: Move, delay: Delay, example_count: Int) -> Bool {
+  move.from == delay.rule
+    and move.to == delay.position
+    and if is_ascending(delay.held_by) {
+      is_examples_of(move.examples, delay.held_by, example_count)
+        and is_precedences_of(move.precedences, delay.held_by, example_count)
+    }
+}
+
 spec fn names_its_holds(
   move: Move,
   order: [Size],
@@ -381,6 +389,7 @@ proof fn holds_carry_over(
 
 proof fn moves_carry_over(
   moves: [Move],
+  delays: [Delay],
   order: [Size],
   constraints: [Constraint],
   trials: [Trial],
@@ -391,12 +400,14 @@ proof fn moves_carry_over(
     constraints.size <= 1 << 48
   require is_order(order, order.size), passes_only_held_rules(order, constraints)
   require every constraint in constraints { constraint.is_met_by(order) }
-  require lists_passed_rules(moves, order)
-  require every move in moves { names_its_holds(move, order, constraints, trials.size) }
+  require are_delays_of(delays, order, constraints), moves.size == delays.size
+  require every at, move in moves { is_move_for(move, delays[at], trials.size) }
   claim are_moves_of(moves, order, trials, precedences)
   claim if is_unchanged(order) { moves.size == 0 }
 
-  prove every move in moves { is_explained(move, order, trials, precedences) } by {
+  delays_are_the_passed_rules(moves, delays, order, constraints)
+  prove every at, move in moves { is_explained(move, order, trials, precedences) } by {
+    holds_carry_over(move, delays[at], order, constraints, Size(trials.size))
     holds_explain(move, order, constraints, trials, precedences)
   }
 

@@ -5,12 +5,11 @@
 // For an example, the leaders are the rules that get it right, and the followers are those that
 // misjudge it. A fixed precedence has one of each.
 pub data Constraint { leaders: List<Size>, followers: List<Size> }
+  where every at in 1..followers.size { followers[at - 1] < followers[at] }
 
-// It names only rules in the list, and no follower twice.
-pub spec fn Constraint.fits(self, rule_count: Int) -> Bool {
-  (every rule in @leaders { rule < rule_count })
-    and (every rule in @followers { rule < rule_count })
-    and is_ascending(@followers)
+// Whether it names only rules that are in the list.
+pub fn Constraint.fits(self, rule_count: Size) -> Bool {
+  @leaders.all(rule => rule < rule_count) and @followers.all(rule => rule < rule_count)
 }
 
 // The order may be unfinished, and then this is about the followers that it has so far.
@@ -71,3 +70,5 @@ pub proof fn has_no_repeat(order: [Size], rule_count: Int) {
 
   pigeonhole(range_list(0, rule_count), rule => rule, order.map(each => Int(each)))
 }
+
+pub proof fn followers_ascend(constraint: Constraint) { claim is_ascending(constraint.followers) }

@@ -1,6 +1,6 @@
 // Explains an order that the solver found: which rules it passed over, and why.
 
-import ./constraint { Constraint, has_no_repeat, is_ascending, is_order }
+import ./constraint { Constraint, followers_ascend, has_no_repeat, is_ascending, is_order }
 
 // A rule that was passed over, where it ended up, and the constraints that were holding it back
 // when its turn came.
@@ -28,13 +28,17 @@ pub fn find_delays(order: [Size], constraints: [Constraint]) -> List<Delay> {
     }
 
     if constraint.followers.is_empty() { continue }
-    met_at = constraint.leaders.map(rule => positions[rule]).min()
-      else panic("a constraint that's met has a leader for its followers")
+
+    // It's met, so its followers have a leader.
+    prove constraint.followers.has(order[positions[constraint.followers[0]]])
+    prove constraint.leaders.size > 0
+    met_at = constraint.leaders.map(rule => positions[rule]).min() else never
 
     prove every rule in constraint.followers {
       constraint.holds_back(rule, order, turn_of(rule, order)) == (turns[rule] <= met_at)
     }
 
+    proof followers_ascend(constraint)
     for at, rule in constraint.followers {
       invariant delays.size == order.size
       invariant every other, delay in delays {
@@ -47,6 +51,8 @@ pub fn find_delays(order: [Size], constraints: [Constraint]) -> List<Delay> {
           )
       }
 
+      prove not constraint.followers[..at].has(rule)
+      prove every held in delays[rule].held_by { held < id }
       if turns[rule] <= met_at { delays[rule].held_by.push(id) }
     }
   }

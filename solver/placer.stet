@@ -6,31 +6,37 @@
 part proofs/placer
 
 import bitset { BitSet }
-import ./constraint { Constraint, is_order, is_placed_or_held, passes_only_held_rules }
+import ./constraint {
+  Constraint, followers_ascend, is_order, is_placed_or_held, passes_only_held_rules,
+}
 
 // A constraint is met once one of its leaders is placed.
 type State = open | met | waived
 
 pub type Placer {
+  pub readonly rule_count: Size,
   pub readonly constraints: [Constraint],
   states: List<State>,
   // For each rule, the constraints that it's a leader of. Copies of the placer share this.
   led_by: Frozen<List<List<Size>>>,
   // For each rule, how many times the open constraints name it as a follower.
-  holds: List<Int>,
+  holds: List<Size>,
   // The rules that have no holds, and aren't placed yet.
   ready: BitSet,
   pub readonly order: List<Size>,
-}
+} where order.all(rule => rule < rule_count)
 
 // Returns a placer that has placed all that it can.
 pub fn Placer.new(rule_count: Size, constraints: [Constraint]) -> Placer {
+  proved require every constraint in constraints { constraint.fits(rule_count) }
   claim result.is_valid() and result.is_at_rest()
-  claim result.rule_count() == rule_count and identical(result.constraints, constraints)
+  claim result.rule_count == rule_count
+  claim identical(result.constraints, constraints)
   claim every id in 0..constraints.size { not result.is_waived(id) }
 
   holds = count_holds(rule_count, constraints)
   var placer = Placer {
+    rule_count,
     constraints,
     states: List.filled(constraints.size, State.open),
     led_by: Frozen.of(index_leaders(rule_count, constraints)),
@@ -43,13 +49,13 @@ pub fn Placer.new(rule_count: Size, constraints: [Constraint]) -> Placer {
   placer
 }
 
-pub fn Placer.is_complete(self) -> Bool { @order.size == @holds.size }
+pub fn Placer.is_complete(self) -> Bool { @order.size == @rule_count }
 
 // Gives up on a constraint, and places the rules that this frees.
 pub fn Placer.waive(edit self, id: Size) {
-  proved require @is_valid()
+  proved require @is_valid() and id < @constraints.size
   claim @is_valid() and @is_at_rest()
-  claim @rule_count() == (old self).rule_count() and identical(@constraints, old @constraints)
+  claim @rule_count == (old self).rule_count and identical(@constraints, old @constraints)
   claim every other in 0..@constraints.size {
     @is_waived(other) == (other == id or (old self).is_waived(other))
   }
@@ -62,15 +68,18 @@ fn Placer.place_ready_rules(edit self) {
   proved require @is_valid()
   claim @is_valid() and @is_at_rest() and @has_same_problem(old self)
 
-  while @ready.first_from(0) is some(rule) {
-    decreases @holds.size - @order.size
+  for position in @order.size..@rule_count {
+    invariant @is_valid() and @has_same_problem(old self) and @order.size == position
 
+    rule = @ready.first_from(0) else return
     @place(rule)
-    proof pigeonhole_in_range(@order, placed => Int(placed), 0, @holds.size)
   }
+
+  proof pigeonhole_in_range(@order, placed => Int(placed), 0, @rule_count)
 }
 
 fn Placer.place(edit self, rule: Size) {
+  require rule < @rule_count
   proved require @is_valid() and @ready.first_from(0) == rule
   claim @is_valid() and @has_same_problem(old self)
   claim @order == old @order + [rule]
@@ -98,6 +107,7 @@ fn Placer.close(edit self, id: Size, state: State) {
     and @has_right_holds()
     and @has_right_ready_rules()
     and state != :open
+    and id < @constraints.size
   claim @has_right_sizes() and @has_right_holds() and @has_right_ready_rules()
   claim @states == (old @states).with_item_at(id, state)
 
@@ -106,6 +116,9 @@ fn Placer.close(edit self, id: Size, state: State) {
 }
 
 fn Placer.release_followers(edit self, id: Size) {
+  proved require @has_right_sizes()
+    and id < @constraints.size
+    and every rule in @constraints[id].followers { @holds[rule] > 0 }
   claim @holds.size == old @holds.size
   claim every rule in 0..@holds.size {
     @holds[rule] == (old @holds)[rule] - @constraints[id].followers.count_of(rule)
@@ -122,21 +135,32 @@ fn Placer.release_followers(edit self, id: Size) {
   }
 }
 
-fn count_holds(rule_count: Size, constraints: [Constraint]) -> List<Int> {
+fn count_holds(rule_count: Size, constraints: [Constraint]) -> List<Size> {
+  proved require every constraint in constraints { constraint.fits(rule_count) }
   claim result.size == rule_count
   claim every rule in 0..rule_count {
     result[rule] == constraints.sum(each => each.followers.count_of(rule))
   }
 
-  var holds = List.filled(rule_count, 0)
-  for constraint in constraints {
+  var holds = List.filled(rule_count, Size(0))
+  for id, constraint in constraints {
+    invariant holds.size == rule_count and every count in holds { 0 <= count <= id }
+
+    proof followers_ascend(constraint)
     spec before = holds
     for at, rule in constraint.followers {
+      invariant holds.size == rule_count and every other, count in holds {
+        0
+          <= count
+          <= if any done in 0..at { constraint.followers[done] == other } { id + 1 } else { id }
+      }
+
       invariant every other in 0..rule_count {
         holds[other] == before[other] + constraint.followers[..at].count_of(other)
       }
 
-      holds[rule] += 1
+      // With `+= 1`, `stet add` would call this guard unproved, as it does any on a counter.
+      holds[rule] = Size(holds[rule] + 1)
     }
   }
 
@@ -144,6 +168,7 @@ fn count_holds(rule_count: Size, constraints: [Constraint]) -> List<Int> {
 }
 
 fn index_leaders(rule_count: Size, constraints: [Constraint]) -> List<List<Size>> {
+  proved require every constraint in constraints { constraint.fits(rule_count) }
   claim result.size == rule_count and is_leader_index(result, constraints)
 
   var led_by = List.filled(rule_count, List<Size>())
@@ -167,7 +192,7 @@ fn index_leaders(rule_count: Size, constraints: [Constraint]) -> List<List<Size>
   led_by
 }
 
-fn without_holds(holds: [Int]) -> BitSet {
+fn without_holds(holds: [Size]) -> BitSet {
   claim every rule: Size { result.has(rule) == (rule < holds.size and holds[rule] == 0) }
 
   var rules = BitSet.new()

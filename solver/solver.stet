@@ -3,30 +3,36 @@
 part proofs/solver
 
 import ./constraint { Constraint, is_order, passes_only_held_rules }
+import ./delays { Delay, are_delays_of, find_delays }
 import ./placer { Placer, complete_order_is_right, stuck_means_no_order }
 
 // A conflict lists positions in the constraints, in ascending order.
-pub type Solution = order(List<Size>) | conflict(List<Size>)
+pub type Solution = order(List<Size>, List<Delay>) | conflict(List<Size>)
 
 pub fn solve(rule_count: Size, constraints: [Constraint]) -> Solution {
+  // A `proved require` here would have to be proved again by each program that calls `reorder`.
+  require constraints.all(constraint => constraint.fits(rule_count))
+  claim if result is :order(order, _) { order.all(rule => rule < rule_count) }
   claim result.is_right(rule_count, constraints)
 
   placer = Placer.new(rule_count, constraints)
   if not placer.is_complete() { return :conflict(find_conflict(placer)) }
   proof complete_order_is_right(placer)
-  :order(placer.order)
+  :order(placer.order, find_delays(placer.order, constraints))
 }
 
 // Waives each constraint in turn. If that lets the placer finish, the constraint belongs to the
 // conflict, and otherwise it stays waived.
 fn find_conflict(take checkpoint: Placer) -> List<Size> {
-  spec rule_count = (old checkpoint).rule_count()
+  spec rule_count = (old checkpoint).rule_count
   spec constraints = (old checkpoint).constraints
 
   proved require checkpoint.is_valid() and checkpoint.is_at_rest() and not checkpoint.is_complete()
   proved require has_waived_the_rest(checkpoint, [], 0)
   claim is_minimal_conflict(result, rule_count, constraints)
 
+  // With nothing waived, the placer is stuck.
+  proof stuck_means_conflict(checkpoint, [], 0)
   var conflict = List<Size>(), trial = copy checkpoint, checkpoint_at = 0
   for id in 0..checkpoint.constraints.size {
     invariant checkpoint_at <= id and every member in conflict { member < checkpoint_at }
@@ -65,9 +71,10 @@ fn find_conflict(take checkpoint: Placer) -> List<Size> {
 
 pub spec fn Solution.is_right(self, rule_count: Int, constraints: [Constraint]) -> Bool {
   match self {
-    :order(order) => is_order(order, rule_count)
+    :order(order, delays) => is_order(order, rule_count)
       and (every constraint in constraints { constraint.is_met_by(order) })
       and passes_only_held_rules(order, constraints)
+      and are_delays_of(delays, order, constraints)
     :conflict(ids) => is_minimal_conflict(ids, rule_count, constraints)
   }
 }

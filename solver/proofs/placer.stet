@@ -2,8 +2,6 @@
 
 part of placer
 
-pub spec fn Placer.rule_count(self) -> Int { @holds.size }
-
 pub spec fn Placer.is_waived(self, id: Int) -> Bool {
   0 <= id < @states.size and @states[id] == :waived
 }
@@ -32,31 +30,27 @@ pub spec fn Placer.is_valid(self) -> Bool {
 
 pub proof fn complete_order_is_right(placer: Placer) {
   require placer.is_valid(), placer.is_complete()
-  claim is_order(placer.order, placer.rule_count())
+  claim is_order(placer.order, placer.rule_count)
   claim placer.allows(placer.order)
 
-  pigeonhole_in_range(placer.order, rule => Int(rule), 0, placer.rule_count())
+  pigeonhole_in_range(placer.order, rule => Int(rule), 0, placer.rule_count)
 }
 
 pub proof fn stuck_means_no_order(placer: Placer, order: [Size]) {
   require placer.is_valid(), placer.is_at_rest(), not placer.is_complete()
-  claim not (is_order(order, placer.rule_count()) and placer.allows(order))
+  claim not (is_order(order, placer.rule_count) and placer.allows(order))
 
-  pigeonhole_in_range(placer.order, rule => Int(rule), 0, placer.rule_count())
-  if is_order(order, placer.rule_count()) and placer.allows(order) {
+  pigeonhole_in_range(placer.order, rule => Int(rule), 0, placer.rule_count)
+  if is_order(order, placer.rule_count) and placer.allows(order) {
     has_placed_start_of(placer, order, order.size)
-    pigeonhole(
-      range_list(0, placer.rule_count()),
-      rule => rule,
-      placer.order.map(each => Int(each)),
-    )
+    pigeonhole(range_list(0, placer.rule_count), rule => rule, placer.order.map(each => Int(each)))
   }
 }
 
 // In an order that works, each rule is freed by those above it, so a placer gets to all of them.
 proof fn has_placed_start_of(placer: Placer, order: [Size], end: Int) {
   require placer.is_valid(), placer.is_at_rest()
-  require is_order(order, placer.rule_count()), placer.allows(order), 0 <= end <= order.size
+  require is_order(order, placer.rule_count), placer.allows(order), 0 <= end <= order.size
   claim every at in 0..end { placer.order.has(order[at]) }
 
   if end > 0 {
@@ -67,7 +61,7 @@ proof fn has_placed_start_of(placer: Placer, order: [Size], end: Int) {
 
 proof fn next_rule_is_free(placer: Placer, order: [Size], next: Int) {
   require placer.is_valid(), placer.allows(order), 0 <= next < order.size
-  require order[next] < placer.rule_count(), every at in 0..next { placer.order.has(order[at]) }
+  require order[next] < placer.rule_count, every at in 0..next { placer.order.has(order[at]) }
   claim placer.holds[order[next]] == 0
 }
 
@@ -83,7 +77,10 @@ proof fn earlier_rules_are_held(placer: Placer, first_ready: Size) {
 }
 
 spec fn Placer.has_right_sizes(self) -> Bool {
-  @states.size == @constraints.size and @led_by.size == @holds.size
+  @states.size == @constraints.size
+    and @led_by.size == @rule_count
+    and @holds.size == @rule_count
+    and every constraint in @constraints { constraint.fits(@holds.size) }
 }
 
 spec fn is_leader_index(led_by: [List<Size>], constraints: [Constraint]) -> Bool {
@@ -126,7 +123,7 @@ spec fn Placer.has_placed_no_leader_where_open(self) -> Bool {
 
 // The two have the same rules and constraints, and have waived the same ones.
 spec fn Placer.has_same_problem(self, other: Placer) -> Bool {
-  @rule_count() == other.rule_count()
+  @rule_count == other.rule_count
     and identical(@constraints, other.constraints)
     and every id in 0..@constraints.size { @is_waived(id) == other.is_waived(id) }
 }

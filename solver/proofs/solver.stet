@@ -4,7 +4,7 @@ part of solver
 
 spec fn is_working_on(placer: Placer, rule_count: Int, constraints: [Constraint]) -> Bool {
   placer.is_valid()
-    and placer.rule_count() == rule_count
+    and placer.rule_count == rule_count
     and identical(placer.constraints, constraints)
 }
 
@@ -18,10 +18,10 @@ spec fn has_waived_the_rest(placer: Placer, kept: [Size], end: Int) -> Bool {
 proof fn stuck_means_conflict(placer: Placer, kept: [Size], end: Int) {
   require placer.is_valid(), placer.is_at_rest(), not placer.is_complete()
   require has_waived_the_rest(placer, kept, end)
-  claim not can_meet(kept, end, placer.rule_count(), placer.constraints)
+  claim not can_meet(kept, end, placer.rule_count, placer.constraints)
 
   prove every order: List<Size> {
-    not (is_order(order, placer.rule_count()) and meets(order, kept, end, placer.constraints))
+    not (is_order(order, placer.rule_count) and meets(order, kept, end, placer.constraints))
   } by {
     stuck_means_no_order(placer, order)
   }
@@ -29,7 +29,7 @@ proof fn stuck_means_conflict(placer: Placer, kept: [Size], end: Int) {
 
 proof fn complete_means_no_conflict(placer: Placer, kept: [Size], end: Int) {
   require placer.is_valid(), placer.is_complete(), has_waived_the_rest(placer, kept, end)
-  claim can_meet(kept, end, placer.rule_count(), placer.constraints)
+  claim can_meet(kept, end, placer.rule_count, placer.constraints)
 
   complete_order_is_right(placer)
 }
