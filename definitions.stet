@@ -7,14 +7,14 @@ type Verdict = no_match | right | wrong
 // How each rule would judge one example, and whether the fallback is its approved outcome.
 spec data Trial { verdicts: List<Verdict>, fallback_is_right: Bool }
 
-spec fn trial_of<Condition, Input, Outcome: Equal>(
+spec fn trial_of<Condition, Input, Outcome: Equal, E>(
   example: Example<Input, Outcome>,
   rules: [Rule<Condition, Outcome>],
-  matches: fn(Condition, Input) -> Bool,
+  matches: fn(Condition, Input) -> Bool fails E,
   fallback: Outcome?,
 ) -> Trial {
   verdicts = rules.map(rule => {
-    if not matches(rule.condition, example.input) { return Verdict.no_match }
+    if not (matches(rule.condition, example.input) returns true) { return Verdict.no_match }
     if rule.outcome == example.approved { Verdict.right } else { Verdict.wrong }
   })
 

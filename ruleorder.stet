@@ -81,6 +81,9 @@ pub fn reorder<Condition: Copy, Input, Outcome: Copy + Equal, E>(
   fallback: Outcome? = none,
 ) -> Answer<Condition, Outcome> fails PrecedenceError | E {
   spec trials = examples.map(example => trial_of(example, rules, matches, fallback))
+  spec can_match_fail = any example in examples {
+    any rule in rules { matches(rule.condition, example.input) fails }
+  }
 
   // An order has each rule once, gets every example right and honors every precedence.
   claim if succeeds and result is :ordered(found) {
@@ -100,7 +103,7 @@ pub fn reorder<Condition: Copy, Input, Outcome: Copy + Equal, E>(
   }
 
   // An order that already works is left unchanged.
-  claim if already_works(rules.size, trials, precedences) {
+  claim if already_works(rules.size, trials, precedences) and (succeeds or not can_match_fail) {
     succeeds and result is :ordered(found) and is_unchanged(found.order) and found.moves.is_empty()
   }
 
@@ -126,12 +129,7 @@ pub fn reorder<Condition: Copy, Input, Outcome: Copy + Equal, E>(
     is_circle(ids, rules.size, precedences)
   }
 
-  claim if fails and not is_refused {
-    any example in examples {
-      any rule in rules { matches(rule.condition, example.input) fails }
-    }
-  }
-
+  claim if fails { is_refused or can_match_fail }
   claim terminates
 
   proof working_order_satisfies_all(rules.size, trials, precedences)
@@ -208,10 +206,6 @@ fn constraint_for<Condition, Input, Outcome: Equal, E>(
   claim if succeeds and result is some(constraint) { constraint.fits(rules.size) }
   claim if succeeds {
     if result is some(constraint) { stands_for(constraint, trial) } else { is_hopeless(trial) }
-  }
-
-  claim if fails {
-    any rule in rules { matches(rule.condition, example.input) fails }
   }
 
   var leaders = List<Size>(), followers = List<Size>()
