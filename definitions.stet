@@ -30,6 +30,11 @@ spec fn gets_right(order: [Size], trial: Trial) -> Bool {
   trial.verdict(order[first]) == :right
 }
 
+// No rule that matches is right, and it's no use leaving it to the fallback.
+spec fn has_no_right_rule(trial: Trial) -> Bool {
+  not trial.verdicts.has(:right) and (trial.verdicts.has(:wrong) or not trial.fallback_is_right)
+}
+
 // The later rule is in the order, and never without the earlier one somewhere above it.
 spec fn honors(order: [Size], precedence: Precedence) -> Bool {
   (any rule in order { rule == precedence.later }) and every at, rule in order {

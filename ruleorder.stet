@@ -112,6 +112,11 @@ pub fn reorder<Condition: Copy, Input, Outcome: Copy + Equal, E>(
     is_minimal_contradiction(found.examples, rules.size, trials, precedences)
   }
 
+  // The first example that no rule gets right is reported by itself, ahead of any larger group.
+  claim if succeeds and trials.find_where(has_no_right_rule) is some(id) {
+    result is :contradiction(found) and found.examples == [id]
+  }
+
   // The precedences that it names are enough to cause it, and none of them can be spared.
   claim if succeeds and result is :contradiction(found) {
     are_to_blame(found.precedences, found.examples, rules.size, trials, precedences)
@@ -141,6 +146,7 @@ pub fn reorder<Condition: Copy, Input, Outcome: Copy + Equal, E>(
     // An order meets one of these constraints just when it gets that example right.
     invariant constraints.size == id
       and every done in 0..id { stands_for(constraints[done], trials[done]) }
+    invariant every done in 0..id { not has_no_right_rule(trials[done]) }
 
     constraint = constraint_for(example, rules, matches, fallback)
       else return :contradiction(Contradiction { examples: [id], precedences: [] })
@@ -204,6 +210,7 @@ fn constraint_for<Condition, Input, Outcome: Equal, E>(
   spec trial = trial_of(example, rules, matches, fallback)
 
   claim if succeeds and result is some(constraint) { constraint.fits(rules.size) }
+  claim if succeeds { (result is none) == has_no_right_rule(trial) }
   claim if succeeds {
     if result is some(constraint) { stands_for(constraint, trial) } else { is_hopeless(trial) }
   }

@@ -58,13 +58,16 @@ spec fn is_translation(
 }
 
 proof fn verdicts_decide(constraint: Constraint, trial: Trial) {
-  require has_verdicts_of(constraint, trial)
+  require has_verdicts_of(constraint, trial), trial.verdicts.size <= 1 << 48
+  claim has_a_chance(constraint, trial) == not has_no_right_rule(trial)
   claim if has_a_chance(constraint, trial) {
     stands_for(constraint, trial)
   } else {
     is_hopeless(trial)
   }
 
+  some_rule_has_verdict(constraint.leaders, :right, trial)
+  some_rule_has_verdict(constraint.followers, :wrong, trial)
   prove every order: List<Size> {
     if is_order(order, trial.verdicts.size) {
       gets_right(order, trial) == (has_a_chance(constraint, trial) and constraint.is_met_by(order))
@@ -72,6 +75,17 @@ proof fn verdicts_decide(constraint: Constraint, trial: Trial) {
   } by {
     first_match_decides(constraint, trial, order)
   }
+}
+
+proof fn some_rule_has_verdict(rules: [Size], verdict: Verdict, trial: Trial) {
+  require lists_verdicts(rules, verdict, trial, trial.verdicts.size), trial.verdicts.size <= 1 << 48
+  claim trial.verdicts.has(verdict) == (rules.size > 0)
+
+  if rules.size > 0 {
+    prove rules.has(rules[0]) and trial.verdicts[rules[0]] == verdict
+  }
+
+  if trial.verdicts.find(verdict) is some(rule) { prove rules.has(Size(rule)) }
 }
 
 proof fn first_match_decides(constraint: Constraint, trial: Trial, order: [Size]) {
