@@ -184,9 +184,6 @@ fn fixed_constraints(precedences: [Precedence], rule_count: Size) -> List<Constr
 
   var constraints = List<Constraint>()
   for id, precedence in precedences {
-    invariant constraints.size == id and constraints.all(each => each.fits(rule_count))
-    invariant every done in 0..id { enforces(constraints[done], precedences[done], rule_count) }
-
     Precedence { earlier, later } = precedence
     if not (0 <= earlier < rule_count and 0 <= later < rule_count) { fail :unknown_rule(id) }
     constraints.push(Constraint { leaders: [earlier], followers: [later] })
@@ -220,13 +217,12 @@ fn constraint_for<Condition, Input, Outcome: Equal, E>(
     // So far, the leaders are the rules that are right, and the followers those that are wrong.
     invariant lists_verdicts(leaders, :right, trial, at)
       and lists_verdicts(followers, :wrong, trial, at)
-    invariant leaders.all(leader => leader < at) and followers.all(follower => follower < at)
-    invariant every next in 1..followers.size { followers[next - 1] < followers[next] }
 
     if not matches(rule.condition, example.input) { continue }
     if rule.outcome == example.approved { leaders.push(at) } else { followers.push(at) }
   }
 
+  // The first match is right just when a leader comes before every follower.
   proof verdicts_decide(Constraint { leaders, followers }, trial)
   fallback_is_right = followers.is_empty() and fallback == example.approved
   if leaders.is_empty() and not fallback_is_right {

@@ -217,24 +217,6 @@ proof fn each_constraint_decides(
         honors(order, precedences[id - trials.size])
       }
   }
-
-  prove every id, constraint in constraints {
-    if id >= trials.size {
-      constraint.is_met_by(order) == honors(order, precedences[id - trials.size])
-    }
-  } by {
-    precedence_decides(constraint, precedences[id - trials.size], order, rule_count)
-  }
-}
-
-proof fn precedence_decides(
-  constraint: Constraint,
-  precedence: Precedence,
-  order: [Size],
-  rule_count: Int,
-) {
-  require enforces(constraint, precedence, rule_count), is_order(order, rule_count)
-  claim constraint.is_met_by(order) == honors(order, precedence)
 }
 
 proof fn blame_carries_over(
@@ -322,7 +304,6 @@ proof fn none_is_preferred_to_the_current(
   if end > 0 {
     none_is_preferred_to_the_current(order, current, rule_count, end - 1)
     has_no_repeat(order, rule_count)
-    prove order[end - 1] <= current[end - 1]
     prove order[order[end - 1]] == order[end - 1]
   }
 }
@@ -357,28 +338,6 @@ spec fn names_its_holds(
     }
 }
 
-proof fn delays_are_the_passed_rules(
-  moves: [Move],
-  delays: [Delay],
-  order: [Size],
-  constraints: [Constraint],
-) {
-  require is_order(order, order.size),
-    are_delays_of(delays, order, constraints),
-    moves.size == delays.size
-  require every at, move in moves {
-    move.from == delays[at].rule and move.to == delays[at].position
-  }
-
-  claim lists_passed_rules(moves, order)
-
-  prove every position, rule in order {
-    (first_passer(order, position) is not none) == (turn_of(rule, order) < position)
-  } by {
-    passer_took_its_turn(order, position)
-  }
-}
-
 proof fn holds_carry_over(
   move: Move,
   delay: Delay,
@@ -392,13 +351,6 @@ proof fn holds_carry_over(
   require is_examples_of(move.examples, delay.held_by, example_count)
   require is_precedences_of(move.precedences, delay.held_by, example_count)
   claim names_its_holds(move, order, constraints, example_count)
-
-  prove every id in delay.held_by { is_held_by(id, move.from, order, constraints) }
-  prove every id: Size {
-    if is_held_by(example_count + id, move.from, order, constraints) { move.precedences.has(id) }
-  } by {
-    prove delay.held_by.has(Size(example_count + id))
-  }
 }
 
 proof fn moves_carry_over(
@@ -419,13 +371,10 @@ proof fn moves_carry_over(
   claim are_moves_of(moves, order, trials, precedences)
   claim if is_unchanged(order) { moves.size == 0 }
 
-  delays_are_the_passed_rules(moves, delays, order, constraints)
   prove every at, move in moves { is_explained(move, order, trials, precedences) } by {
     holds_carry_over(move, delays[at], order, constraints, Size(trials.size))
     holds_explain(move, order, constraints, trials, precedences)
   }
-
-  if moves.size > 0 { prove first_passer(order, moves[0].to) is not none }
 }
 
 proof fn holds_explain(
@@ -445,17 +394,18 @@ proof fn holds_explain(
   claim is_explained(move, order, trials, precedences)
 
   undone = put_back(order, move.to)
-  putting_back_keeps_each_rule(order, move.to)
   each_constraint_decides(undone, constraints, order.size, trials, precedences)
+
+  // Undoing the move breaks just the constraints that held its rule back.
   prove every id, constraint in constraints {
     constraint.is_met_by(undone) == not is_held_by(id, move.from, order, constraints)
   } by {
     putting_back_breaks_its_holds(constraint, order, move.to)
   }
 
+  // And one did, or the placer wouldn't have passed it.
   passer_took_its_turn(order, move.to)
   turn = turn_of(move.from, order)
-  prove is_placed_or_held(move.from, order, turn, constraints)
   if constraints.find_where(constraint => constraint.holds_back(move.from, order, turn))
       is some(id) {
     prove if id < trials.size {
@@ -471,11 +421,6 @@ proof fn passer_took_its_turn(order: [Size], position: Int) {
   claim turn_of(order[position], order) == (first_passer(order, position) else position)
 
   has_no_repeat(order, order.size)
-}
-
-proof fn putting_back_keeps_each_rule(order: [Size], position: Int) {
-  require is_order(order, order.size)
-  claim is_order(put_back(order, position), order.size)
 }
 
 // Every other rule still has above it all that it had.

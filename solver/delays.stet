@@ -69,11 +69,7 @@ fn find_positions(order: [Size]) -> List<Size> {
 
   proof has_no_repeat(order, order.size)
   var positions = List.filled(order.size, Size(0))
-  for position, rule in order {
-    invariant every done in 0..position { positions[order[done]] == done }
-
-    positions[rule] = position
-  }
+  for position, rule in order { positions[rule] = position }
 
   positions
 }
@@ -85,19 +81,13 @@ fn find_turns(order: [Size]) -> List<Size> {
 
   var turns = List<Size>()
   for position, rule in order {
-    invariant turns.size <= order.size and every done in 0..position { order[done] < turns.size }
     invariant every earlier, turn in turns { turn == turn_of(earlier, order) }
 
     while turns.size <= rule {
       invariant turns.size <= order.size and every done in 0..position { order[done] < turns.size }
-      invariant every earlier, turn in turns { turn == turn_of(earlier, order) }
 
       turns.push(position)
     }
-  }
-
-  prove if order.size > 0 {
-    any rule in order { rule == order.size - 1 }
   }
 
   turns

@@ -40,6 +40,9 @@ fn find_conflict(take checkpoint: Placer) -> List<Size> {
       and has_waived_the_rest(trial, conflict, id)
     invariant is_working_on(checkpoint, rule_count, constraints)
       and has_waived_the_rest(checkpoint, conflict, checkpoint_at)
+
+    // What's kept so far still conflicts with the constraints that are left, and none of it is
+    // spare.
     invariant not can_meet(conflict, id, rule_count, constraints)
     invariant needs_each(conflict, rule_count, constraints)
 
