@@ -10,7 +10,7 @@ must not panic
 part definitions, proofs/ruleorder
 
 import ./solver/constraint {
-  Constraint, has_no_repeat, is_ascending, is_order, is_placed_or_held, passes_only_held_rules,
+  Constraint, has_no_repeat, is_ascending, is_order, passes_only_held_rules,
 }
 import ./solver/delays { Delay, are_delays_of, turn_of }
 import ./solver/solver

@@ -79,6 +79,7 @@ fn Placer.place_ready_rules(edit self) {
 }
 
 fn Placer.place(edit self, rule: Size) {
+  // Being a plain `require`, this proves the `where`, and so that `reorder` can look up each rule.
   require rule < @rule_count
   proved require @is_valid() and @ready.first_from(0) == rule
   claim @is_valid() and @has_same_problem(old self)
@@ -144,15 +145,13 @@ fn count_holds(rule_count: Size, constraints: [Constraint]) -> List<Size> {
 
   var holds = List.filled(rule_count, Size(0))
   for id, constraint in constraints {
-    invariant holds.size == rule_count and every count in holds { 0 <= count <= id }
+    invariant holds.size == rule_count and every count in holds { count <= id }
 
     proof followers_ascend(constraint)
     spec before = holds
     for at, rule in constraint.followers {
       invariant holds.size == rule_count and every other, count in holds {
-        0
-          <= count
-          <= if any done in 0..at { constraint.followers[done] == other } { id + 1 } else { id }
+        count <= if any done in 0..at { constraint.followers[done] == other } { id + 1 } else { id }
       }
 
       invariant every other in 0..rule_count {
