@@ -345,3 +345,69 @@ test "a contradiction in a larger world has no example or precedence to spare" {
   var rng = random.new(each(0..10))
   expect large_world(edit rng, 70, 70).check(:one_at_a_time) == :clash
 }
+
+// The example as this order would judge it. The input has to match a rule.
+fn World.judged_by(self, order: [Size], input: [Size]) -> Example<List<Size>, Int> {
+  first = order.first_where(rule => input.has(rule)) else panic("the input matches no rule")
+  Example { input, approved: @rules[first].outcome }
+}
+
+// A world that has a working order, which is returned too. It has so many examples that a mistake
+// among them is in many contradictions, most of them long.
+fn crowded_world(edit rng: random.Rng) -> (World, List<Size>) {
+  var hidden = List.filled_by(40, at => Size(at))
+  rng.shuffle(edit hidden)
+
+  // Neighbors in that order disagree.
+  outcomes = List.filled_by(40, rule => (hidden.find(Size(rule)) else 0) % 2)
+  var world = World { rules: rules_with(outcomes), examples: [], precedences: [], fallback: none }
+  world.examples =
+    List.filled_by(300, _ => world.judged_by(hidden, rng.sample(hidden, rng.between(2, 5))))
+  world.precedences = List.filled_by(rng.below(10), _ => {
+    at = rng.below(39)
+    Precedence { earlier: hidden[at], later: hidden[rng.between(at + 1, 39)] }
+  })
+
+  (world, hidden)
+}
+
+// Hides a group that can't be satisfied among the examples, and expects to hear of none larger.
+fn World.check_with_hidden_group(
+  take self,
+  group: [Example<List<Size>, Int>],
+  edit rng: random.Rng,
+) {
+  for example in group { @examples.insert(rng.below(@examples.size + 1), example) }
+  answer = reorder(@rules, @examples, @precedences, (rule, input) => input.has(rule))
+  :contradiction(found) = answer else panic("expected a contradiction")
+  @check_contradiction(found, :one_at_a_time)
+  expect found.examples.size <= group.size
+}
+
+test "a mistake that clashes with one other example is reported with at most one" (seed: u64) {
+  var rng = random.new(seed)
+  (world, hidden) = crowded_world(edit rng)
+
+  // Any number of rules would get each of the two right.
+  at = rng.below(39)
+  right = world.judged_by(hidden, hidden[at..at + 2] + rng.sample(hidden, rng.below(12)))
+  mistake = Example { ..right, approved: 1 - right.approved }
+  world.check_with_hidden_group([right, mistake], edit rng)
+}
+
+test "a mistake that closes a short circle is reported in no larger a group" (seed: u64) {
+  var rng = random.new(seed)
+  (world, hidden) = crowded_world(edit rng)
+
+  // Each of these rules has to beat the next, and the mistake is that the last beats the first.
+  size = 2 * rng.between(1, 3)
+  start = rng.below(10)
+  stride = 1 + 2 * rng.below(3)
+  circle = List.filled_by(size, at => hidden[start + at * stride])
+  group = List.filled_by(size, at => Example<List<Size>, Int> {
+    input: [circle[at], circle[(at + 1) % size]],
+    approved: world.rules[circle[at]].outcome,
+  })
+
+  world.check_with_hidden_group(group, edit rng)
+}
