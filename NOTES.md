@@ -4,7 +4,7 @@
 SPEC.md leaves these open. Each says what the package does today.
 - **What does an example get when no rule matches it?** The list's fallback outcome, if the caller gives one. If there's none, or it isn't the approved outcome, that example is a contradiction by itself.
 - **What if the fixed precedences contradict each other?** No example is to blame, so the call fails and names one circle of precedences.
-- **How small is a "small group"?** None of its examples can be spared. It needn't be the smallest such group, and only one group is reported at a time.
+- **How small is a "small group"?** None of its examples can be spared, and a quick search found no smaller one. It needn't be the smallest, which is NP-hard to find. Where each input matches a dozen of 1,000 rules with two outcomes, it can still have 200 examples. Only one group is reported at a time.
 - **What does "preferring the current order" mean, once a rule has to move?** From the top down, each position goes to the earliest rule that any working order could have there. That may not be the fewest moves.
 - **What is a "move"?** A rule that now comes after a rule that it used to come before. So when two rules trade places, the one that went down is the one that moved.
 

@@ -157,7 +157,7 @@ pub fn reorder<Condition: Copy, Input, Outcome: Copy + Equal, E>(
   // These go last, so that all of them are in force while the solver decides which examples to
   // keep.
   constraints.append(fixed)
-  match solver.solve(rules.size, constraints) {
+  match solver.solve(rules.size, constraints, examples.size) {
     :order(order, delays) => {
       proof order_carries_over(order, constraints, rules.size, trials, precedences)
       moves = delays.map(delay => move_for(delay, examples.size))

@@ -150,7 +150,7 @@ proof fn conflict_carries_over(
 ) {
   require is_translation(constraints, rule_count, trials, precedences),
     is_examples_of(group, ids, trials.size)
-  require solver.is_minimal_conflict(ids, rule_count, constraints)
+  require solver.is_minimal_conflict(ids, rule_count, constraints, trials.size)
   claim is_minimal_contradiction(group, rule_count, trials, precedences)
 
   prove every order: List<Size> {
@@ -179,13 +179,13 @@ proof fn example_is_needed(
 ) {
   require is_translation(constraints, rule_count, trials, precedences),
     is_examples_of(group, ids, trials.size)
-  require 0 <= at < group.size, solver.needs_each(ids, rule_count, constraints)
+  require 0 <= at < group.size, solver.needs_each(ids, rule_count, constraints, trials.size)
   claim can_satisfy(group.without(at), rule_count, trials, precedences)
 
   if ids.find(group[at]) is some(place) {
     prove every order: List<Size> {
       if is_order(order, rule_count)
-          and solver.meets(order, ids[..place], group[at] + 1, constraints) {
+          and solver.meets(order, ids.without(place), trials.size, constraints) {
         satisfies(order, group.without(at), rule_count, trials, precedences)
       }
     }
@@ -230,7 +230,7 @@ proof fn blame_carries_over(
 ) {
   require is_translation(constraints, rule_count, trials, precedences)
   require is_examples_of(group, ids, trials.size), is_precedences_of(blamed, ids, trials.size)
-  require solver.is_minimal_conflict(ids, rule_count, constraints)
+  require solver.is_minimal_conflict(ids, rule_count, constraints, trials.size)
   claim are_to_blame(blamed, group, rule_count, trials, precedences)
 
   prove every order: List<Size> {
@@ -260,13 +260,14 @@ proof fn precedence_is_needed(
 ) {
   require is_translation(constraints, rule_count, trials, precedences)
   require is_examples_of(group, ids, trials.size), is_precedences_of(blamed, ids, trials.size)
-  require 0 <= at < blamed.size, solver.is_minimal_conflict(ids, rule_count, constraints)
+  require 0 <= at < blamed.size,
+    solver.is_minimal_conflict(ids, rule_count, constraints, trials.size)
   claim can_satisfy_under(group, blamed.without(at), rule_count, trials, precedences)
 
   if ids.find_where(member => member == trials.size + blamed[at]) is some(place) {
     prove every order: List<Size> {
       if is_order(order, rule_count)
-          and solver.meets(order, ids[..place], ids[place] + 1, constraints) {
+          and solver.meets(order, ids.without(place), ids[place] + 1, constraints) {
         satisfies_under(order, group, blamed.without(at), rule_count, trials, precedences)
       }
     } by {

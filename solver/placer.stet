@@ -166,7 +166,8 @@ fn count_holds(rule_count: Size, constraints: [Constraint]) -> List<Size> {
   holds
 }
 
-fn index_leaders(rule_count: Size, constraints: [Constraint]) -> List<List<Size>> {
+// For each rule, the constraints that it's a leader of.
+pub fn index_leaders(rule_count: Size, constraints: [Constraint]) -> List<List<Size>> {
   proved require every constraint in constraints { constraint.fits(rule_count) }
   claim result.size == rule_count and is_leader_index(result, constraints)
 

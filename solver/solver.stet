@@ -5,18 +5,23 @@ part proofs/solver
 import ./constraint { Constraint, is_order, passes_only_held_rules }
 import ./delays { Delay, are_delays_of, find_delays }
 import ./placer { Placer, complete_order_is_right, stuck_means_no_order }
+import ./shortcut { find_shortcut }
 
 // A conflict lists positions in the constraints, in ascending order.
 pub type Solution = order(List<Size>, List<Delay>) | conflict(List<Size>)
 
-pub fn solve(rule_count: Size, constraints: [Constraint]) -> Solution {
+// The first `example_count` constraints are those that a conflict should have few of.
+pub fn solve(rule_count: Size, constraints: [Constraint], example_count: Size = 0) -> Solution {
   // A `proved require` here would have to be proved again by each program that calls `reorder`.
   require constraints.all(constraint => constraint.fits(rule_count))
   claim if result is :order(order, _) { order.all(rule => rule < rule_count) }
-  claim result.is_right(rule_count, constraints)
+  claim result.is_right(rule_count, constraints, example_count)
 
   placer = Placer.new(rule_count, constraints)
-  if not placer.is_complete() { return :conflict(find_conflict(placer)) }
+  if not placer.is_complete() {
+    return :conflict(shorten(find_conflict(placer), rule_count, constraints, example_count))
+  }
+
   proof complete_order_is_right(placer)
   :order(placer.order, find_delays(placer.order, constraints))
 }
@@ -29,7 +34,7 @@ fn find_conflict(take checkpoint: Placer) -> List<Size> {
 
   proved require checkpoint.is_valid() and checkpoint.is_at_rest() and not checkpoint.is_complete()
   proved require has_waived_the_rest(checkpoint, [], 0)
-  claim is_minimal_conflict(result, rule_count, constraints)
+  claim is_minimal_conflict(result, rule_count, constraints, 0)
 
   // With nothing waived, the placer is stuck.
   proof stuck_means_conflict(checkpoint, [], 0)
@@ -44,7 +49,7 @@ fn find_conflict(take checkpoint: Placer) -> List<Size> {
     // What's kept so far still conflicts with the constraints that are left, and none of it is
     // spare.
     invariant not can_meet(conflict, id, rule_count, constraints)
-    invariant needs_each(conflict, rule_count, constraints)
+    invariant needs_each(conflict, rule_count, constraints, 0)
 
     trial.waive(id)
     if not trial.is_complete() {
@@ -70,29 +75,73 @@ fn find_conflict(take checkpoint: Placer) -> List<Size> {
   conflict
 }
 
+// Looks for a conflict with fewer examples, and otherwise returns the one that it was given.
+fn shorten(
+  take conflict: List<Size>,
+  rule_count: Size,
+  constraints: [Constraint],
+  example_count: Size,
+) -> List<Size> {
+  proved require every constraint in constraints { constraint.fits(rule_count) }
+  proved require is_minimal_conflict(conflict, rule_count, constraints, 0)
+  claim is_minimal_conflict(result, rule_count, constraints, example_count)
+
+  proof narrowing_carries_over(old conflict, constraints, rule_count, constraints, example_count)
+  suspects = conflict.filter(id => id < example_count)
+  shortcut = find_shortcut(suspects, rule_count, constraints) else return conflict
+
+  // The other examples are left empty, so that every constraint keeps its position.
+  narrowed = List.filled_by(constraints.size, id => {
+    is_kept = id >= example_count or shortcut.has(id)
+    if is_kept { constraints[id] } else { Constraint { leaders: [], followers: [] } }
+  })
+
+  placer = Placer.new(rule_count, narrowed)
+  if placer.is_complete() { return conflict }
+  shorter = find_conflict(placer)
+  proof narrowing_carries_over(shorter, narrowed, rule_count, constraints, example_count)
+  shorter
+}
+
 // The claims above are written in terms of these definitions, which are never compiled.
 
-pub spec fn Solution.is_right(self, rule_count: Int, constraints: [Constraint]) -> Bool {
+pub spec fn Solution.is_right(
+  self,
+  rule_count: Int,
+  constraints: [Constraint],
+  example_count: Int,
+) -> Bool {
   match self {
     :order(order, delays) => is_order(order, rule_count)
       and (every constraint in constraints { constraint.is_met_by(order) })
       and passes_only_held_rules(order, constraints)
       and are_delays_of(delays, order, constraints)
-    :conflict(ids) => is_minimal_conflict(ids, rule_count, constraints)
+    :conflict(ids) => is_minimal_conflict(ids, rule_count, constraints, example_count)
   }
 }
 
-pub spec fn is_minimal_conflict(ids: [Size], rule_count: Int, constraints: [Constraint]) -> Bool {
+pub spec fn is_minimal_conflict(
+  ids: [Size],
+  rule_count: Int,
+  constraints: [Constraint],
+  example_count: Int,
+) -> Bool {
   (every id in ids { id < constraints.size })
     and not can_meet(ids, constraints.size, rule_count, constraints)
-    and needs_each(ids, rule_count, constraints)
+    and needs_each(ids, rule_count, constraints, example_count)
 }
 
-// Without any one member, some order meets the members before it and every constraint after it.
-pub spec fn needs_each(ids: [Size], rule_count: Int, constraints: [Constraint]) -> Bool {
+// Without any one member, some order meets the others, and every later constraint that isn't an
+// example.
+pub spec fn needs_each(
+  ids: [Size],
+  rule_count: Int,
+  constraints: [Constraint],
+  example_count: Int,
+) -> Bool {
   every at, id in ids {
     (every earlier in 0..at { ids[earlier] < id })
-      and can_meet(ids[..at], id + 1, rule_count, constraints)
+      and can_meet(ids.without(at), max(id + 1, example_count), rule_count, constraints)
   }
 }
 

@@ -33,3 +33,48 @@ proof fn complete_means_no_conflict(placer: Placer, kept: [Size], end: Int) {
 
   complete_order_is_right(placer)
 }
+
+// The two are the same, except that some of the examples may have been left empty.
+spec fn is_narrowed(narrowed: [Constraint], constraints: [Constraint], example_count: Int) -> Bool {
+  narrowed.size == constraints.size and every id, constraint in narrowed {
+    identical(constraint, constraints[id])
+      or (id < example_count and constraint.followers.size == 0)
+  }
+}
+
+proof fn narrowing_carries_over(
+  ids: [Size],
+  narrowed: [Constraint],
+  rule_count: Int,
+  constraints: [Constraint],
+  example_count: Int,
+) {
+  require is_narrowed(narrowed, constraints, example_count)
+  require is_minimal_conflict(ids, rule_count, narrowed, 0)
+  claim is_minimal_conflict(ids, rule_count, constraints, example_count)
+
+  // An empty constraint could have been spared, so none is a member.
+  prove every at, id in ids { identical(narrowed[id], constraints[id]) } by {
+    prove every order: List<Size> {
+      if narrowed[id].followers.size == 0 and meets(order, ids.without(at), id + 1, narrowed) {
+        meets(order, ids, narrowed.size, narrowed)
+      }
+    }
+  }
+
+  prove every order: List<Size> {
+    if meets(order, ids, constraints.size, constraints) {
+      meets(order, ids, narrowed.size, narrowed)
+    }
+  }
+
+  prove every at, id in ids {
+    can_meet(ids.without(at), max(id + 1, example_count), rule_count, constraints)
+  } by {
+    prove every order: List<Size> {
+      if meets(order, ids.without(at), id + 1, narrowed) {
+        meets(order, ids.without(at), max(id + 1, example_count), constraints)
+      }
+    }
+  }
+}

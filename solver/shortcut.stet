@@ -1,0 +1,143 @@
+// Looks for a smaller conflict than one that's been found.
+//
+// A conflict with nothing to spare can still go a long way round. But whatever mistake caused it is
+// among its members, so this tries each of them for a shorter way. It may miss one, since finding
+// the smallest conflict is NP-hard. What it finds is only a proposal, which the solver checks.
+
+import bitset { BitSet }
+import ./constraint { Constraint }
+import ./placer { index_leaders }
+
+// Proposes some constraints that conflict, if it finds fewer than there are suspects.
+pub fn find_shortcut(suspects: [Size], rule_count: Size, constraints: [Constraint]) -> BitSet? {
+  proved require every constraint in constraints { constraint.fits(rule_count) }
+  proved require every id in suspects { id < constraints.size }
+
+  if suspects.size <= 2 { return none }
+  for suspect in suspects {
+    if find_opposite(constraints[suspect], constraints) is some(other) {
+      return BitSet.of([suspect, other])
+    }
+  }
+
+  led_by = index_leaders(rule_count, constraints)
+  var best: BitSet? = none, limit = suspects.size
+  for suspect in suspects {
+    circle = find_circle(suspect, limit, led_by, constraints) else continue
+    limit = circle.count()
+    best = circle
+  }
+
+  best
+}
+
+// Two constraints conflict if each holds back all of the other's leaders.
+fn find_opposite(constraint: Constraint, constraints: [Constraint]) -> Size? {
+  leaders = BitSet.of(constraint.leaders)
+  followers = BitSet.of(constraint.followers)
+  constraints.find_where(other => {
+    other.leaders.all(rule => followers.has(rule))
+      and other.followers.count(rule => leaders.has(rule)) == constraint.leaders.size
+  })
+}
+
+// A constraint that can't be met until the suspect is. Its cost is how many constraints it takes to
+// show that, though one that's needed in two places may be counted twice.
+data Waiter { id: Size, cost: Size }
+
+// Follows what waits for the suspect, cheapest first, until that includes the suspect itself. Gives
+// up if that would take `limit` constraints.
+fn find_circle(
+  suspect: Size,
+  limit: Size,
+  led_by: [List<Size>],
+  constraints: [Constraint],
+) -> BitSet? {
+  proved require suspect < constraints.size
+  proved require every constraint in constraints { constraint.fits(led_by.size) }
+  proved require every ids in led_by {
+    every id in ids { id < constraints.size }
+  }
+
+  // For each rule, the first waiter to hold it back.
+  var holders = List<Waiter?>.filled(led_by.size, none)
+
+  // For each constraint, the first of its leaders that isn't held back.
+  var first_free = List.filled(constraints.size, Size(0))
+  var waiters = Heap.of([Waiter { id: suspect, cost: 0 }], is_cheaper), visited = List<Size>()
+  for _ in 0..constraints.size {
+    invariant holders.size == led_by.size and first_free.size == constraints.size
+    invariant every each in waiters.items() { each.id < constraints.size }
+    invariant every id in visited { id < constraints.size }
+
+    waiter = try waiters.pop(is_cheaper)
+    visited.push(waiter.id)
+    for rule in constraints[waiter.id].followers {
+      invariant every each in waiters.items() { each.id < constraints.size }
+
+      if holders[rule] is not none { continue }
+      holders[rule] = waiter
+      for id in led_by[rule] {
+        invariant every each in waiters.items() { each.id < constraints.size }
+
+        leaders = constraints[id].leaders
+        first_free[id] = skip_held(leaders, first_free[id], holders)
+        if first_free[id] < leaders.size { continue }
+
+        cost = cost_of(leaders, holders, limit) else continue
+        if id == suspect { return trace_back(suspect, visited, holders, constraints) }
+        waiters.push(Waiter { id, cost }, is_cheaper)
+      }
+    }
+  }
+
+  none
+}
+
+fn is_cheaper(a: Waiter, b: Waiter) -> Bool { a.cost < b.cost }
+
+fn skip_held(leaders: [Size], from: Size, holders: [Waiter?]) -> Size {
+  proved require every rule in leaders { rule < holders.size }
+
+  for at in from..leaders.size {
+    if holders[leaders[at]] is none { return at }
+  }
+
+  leaders.size
+}
+
+// The cost of a constraint whose leaders are all held back, if that's under the limit.
+fn cost_of(leaders: [Size], holders: [Waiter?], limit: Size) -> Size? {
+  proved require every rule in leaders { rule < holders.size }
+
+  var cost = Size(1), counted = Set<Size>()
+  for rule in leaders {
+    holder = try holders[rule]
+    if not counted.add(holder.id) { continue }
+    if cost + holder.cost >= limit { return none }
+    cost += holder.cost
+  }
+
+  cost
+}
+
+// The suspect, what holds back its leaders, what holds back theirs, and so on.
+fn trace_back(
+  suspect: Size,
+  visited: [Size],
+  holders: [Waiter?],
+  constraints: [Constraint],
+) -> BitSet {
+  proved require suspect < constraints.size and every id in visited { id < constraints.size }
+  proved require every constraint in constraints { constraint.fits(holders.size) }
+
+  var circle = BitSet.of([suspect])
+  for id in reverse visited + [suspect] {
+    if not circle.has(id) { continue }
+    for rule in constraints[id].leaders {
+      if holders[rule] is some(holder) { circle.add(holder.id) }
+    }
+  }
+
+  circle
+}
