@@ -5,7 +5,6 @@
 
 part proofs/placer
 
-import bitset { BitSet }
 import ./constraint {
   Constraint, followers_ascend, is_order, is_placed_or_held, passes_only_held_rules,
 }
@@ -22,7 +21,7 @@ pub type Placer {
   // For each rule, how many times the open constraints name it as a follower.
   holds: List<Size>,
   // The rules that have no holds, and aren't placed yet.
-  ready: BitSet,
+  ready: Heap<Size>,
   pub readonly order: List<Size>,
 } where order.all(rule => rule < rule_count)
 
@@ -71,7 +70,7 @@ fn Placer.place_ready_rules(edit self) {
   for position in @order.size..@rule_count {
     invariant @is_valid() and @has_same_problem(old self) and @order.size == position
 
-    rule = @ready.first_from(0) else return
+    rule = @ready.peek() else return
     @place(rule)
   }
 
@@ -81,12 +80,12 @@ fn Placer.place_ready_rules(edit self) {
 fn Placer.place(edit self, rule: Size) {
   // Being a plain `require`, this proves the `where`, and so that `reorder` can look up each rule.
   require rule < @rule_count
-  proved require @is_valid() and @ready.first_from(0) == rule
+  proved require @is_valid() and @ready.items().first() == rule
   claim @is_valid() and @has_same_problem(old self)
   claim @order == old @order + [rule]
 
   proof earlier_rules_are_held(self, rule)
-  @ready.remove(rule)
+  @ready.pop(is_earlier)
   @order.push(rule)
   for at in 0..@led_by[rule].size {
     invariant @has_right_sizes() and @has_same_problem(old self)
@@ -125,14 +124,16 @@ fn Placer.release_followers(edit self, id: Size) {
     @holds[rule] == (old @holds)[rule] - @constraints[id].followers.count_of(rule)
   }
 
+  claim if is_heap((old @ready).items(), is_earlier) { is_heap(@ready.items(), is_earlier) }
   claim every rule: Size {
-    @ready.has(rule)
-      == ((old @ready).has(rule) or (rule < @holds.size and @holds[rule] <= 0 < (old @holds)[rule]))
+    is_freed = rule < @holds.size and @holds[rule] <= 0 < (old @holds)[rule]
+    @ready.items().count_of(rule)
+      == (old @ready).items().count_of(rule) + if is_freed { 1 } else { 0 }
   }
 
   for rule in @constraints[id].followers {
     @holds[rule] -= 1
-    if @holds[rule] == 0 { @ready.add(rule) }
+    if @holds[rule] == 0 { @ready.push(rule, is_earlier) }
   }
 }
 
@@ -192,13 +193,18 @@ pub fn index_leaders(rule_count: Size, constraints: [Constraint]) -> List<List<S
   led_by
 }
 
-fn without_holds(holds: [Size]) -> BitSet {
-  claim every rule: Size { result.has(rule) == (rule < holds.size and holds[rule] == 0) }
+fn without_holds(holds: [Size]) -> Heap<Size> {
+  claim is_heap(result.items(), is_earlier)
+  claim every rule: Size {
+    result.items().count_of(rule) == if rule < holds.size and holds[rule] == 0 { 1 } else { 0 }
+  }
 
-  var rules = BitSet.new()
+  var rules = Heap<Size>()
   for rule, count in holds {
-    if count == 0 { rules.add(rule) }
+    if count == 0 { rules.push(rule, is_earlier) }
   }
 
   rules
 }
+
+fn is_earlier(a: Size, b: Size) -> Bool { a < b }

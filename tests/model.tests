@@ -334,7 +334,6 @@ fn large_world(edit rng: random.Rng, rule_count: Size, stray_count: Size) -> Wor
   World { rules, examples, precedences, fallback: 0 }
 }
 
-// The package keeps sets of rules in words of 64 bits.
 test "larger worlds get the same order and moves as by placing one rule at a time" (seed: u64) {
   var rng = random.new(seed)
   world = large_world(edit rng, rng.between(7, 140), 0)

@@ -12,9 +12,7 @@ pub spec fn Placer.allows(self, order: [Size]) -> Bool {
 }
 
 // It has placed all that it can.
-pub spec fn Placer.is_at_rest(self) -> Bool {
-  every rule: Size { not @ready.has(rule) }
-}
+pub spec fn Placer.is_at_rest(self) -> Bool { @ready.items().size == 0 }
 
 pub spec fn Placer.is_valid(self) -> Bool {
   @has_right_sizes()
@@ -66,9 +64,10 @@ proof fn next_rule_is_free(placer: Placer, order: [Size], next: Int) {
 }
 
 proof fn earlier_rules_are_held(placer: Placer, first_ready: Size) {
-  require placer.is_valid(), placer.ready.first_from(0) == first_ready
+  require placer.is_valid(), placer.ready.items().first() == first_ready
   claim passes_only_held_rules(placer.order + [first_ready], placer.constraints)
 
+  heap_root_is_minimum(placer.ready.items(), is_earlier)
   prove every rule: Size {
     if rule < first_ready {
       is_placed_or_held(rule, placer.order, placer.order.size, placer.constraints)
@@ -100,9 +99,12 @@ spec fn Placer.has_right_holds(self) -> Bool {
 }
 
 spec fn Placer.has_right_ready_rules(self) -> Bool {
-  (every rule in @order { rule < @holds.size and @holds[rule] == 0 }) and every rule: Size {
-    @ready.has(rule) == (rule < @holds.size and @holds[rule] == 0 and not @order.has(rule))
-  }
+  is_heap(@ready.items(), is_earlier)
+    and (every rule in @order { rule < @holds.size and @holds[rule] == 0 })
+    and every rule: Size {
+      is_ready = rule < @holds.size and @holds[rule] == 0 and not @order.has(rule)
+      @ready.items().count_of(rule) == if is_ready { 1 } else { 0 }
+    }
 }
 
 spec fn Placer.has_placed_a_leader_where_met(self) -> Bool {
