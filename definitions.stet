@@ -21,6 +21,15 @@ spec fn trial_of<Condition, Input, Outcome: Equal, E>(
   Trial { verdicts, fallback_is_right: fallback == example.approved }
 }
 
+// `matches` has an answer for this example and every rule.
+spec fn can_try<Condition, Input, Outcome, E>(
+  example: Example<Input, Outcome>,
+  rules: [Rule<Condition, Outcome>],
+  matches: fn(Condition, Input) -> Bool fails E,
+) -> Bool {
+  every rule in rules { not (matches(rule.condition, example.input) fails) }
+}
+
 spec fn Trial.verdict(self, rule: Size) -> Verdict { @verdicts.get(rule) else :no_match }
 
 // The first rule that matches is right. If none matches, the fallback is.

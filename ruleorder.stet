@@ -81,9 +81,7 @@ pub fn reorder<Condition: Copy, Input, Outcome: Copy + Equal, E>(
   fallback: Outcome? = none,
 ) -> Answer<Condition, Outcome> fails PrecedenceError | E {
   spec trials = examples.map(example => trial_of(example, rules, matches, fallback))
-  spec can_match_fail = any example in examples {
-    any rule in rules { matches(rule.condition, example.input) fails }
-  }
+  spec can_match_fail = any example in examples { not can_try(example, rules, matches) }
 
   // An order has each rule once, gets every example right and honors every precedence.
   claim if succeeds and result is :ordered(found) {
@@ -135,6 +133,15 @@ pub fn reorder<Condition: Copy, Input, Outcome: Copy + Equal, E>(
   }
 
   claim if fails { is_refused or can_match_fail }
+  claim if not is_refused { never (fails PrecedenceError) }
+
+  // A failure of `matches` is never taken for "no match". It only goes unnoticed in the examples
+  // after one that no rule gets right, which aren't tried.
+  claim if succeeds {
+    tried = if trials.find_where(has_no_right_rule) is some(id) { id + 1 } else { examples.size }
+    every id in 0..tried { can_try(examples[id], rules, matches) }
+  }
+
   claim terminates
 
   proof working_order_satisfies_all(rules.size, trials, precedences)
@@ -147,6 +154,7 @@ pub fn reorder<Condition: Copy, Input, Outcome: Copy + Equal, E>(
     invariant constraints.size == id
       and every done in 0..id { stands_for(constraints[done], trials[done]) }
     invariant every done in 0..id { not has_no_right_rule(trials[done]) }
+    invariant every done in 0..id { can_try(examples[done], rules, matches) }
 
     constraint = constraint_for(example, rules, matches, fallback)
       else return :contradiction(Contradiction { examples: [id], precedences: [] })
@@ -207,6 +215,7 @@ fn constraint_for<Condition, Input, Outcome: Equal, E>(
   spec trial = trial_of(example, rules, matches, fallback)
 
   claim if succeeds and result is some(constraint) { constraint.fits(rules.size) }
+  claim succeeds == can_try(example, rules, matches)
   claim if succeeds { (result is none) == has_no_right_rule(trial) }
   claim if succeeds {
     if result is some(constraint) { stands_for(constraint, trial) } else { is_hopeless(trial) }
@@ -217,6 +226,7 @@ fn constraint_for<Condition, Input, Outcome: Equal, E>(
     // So far, the leaders are the rules that are right, and the followers those that are wrong.
     invariant lists_verdicts(leaders, :right, trial, at)
       and lists_verdicts(followers, :wrong, trial, at)
+    invariant can_try(example, rules[..at], matches)
 
     if not matches(rule.condition, example.input) { continue }
     if rule.outcome == example.approved { leaders.push(at) } else { followers.push(at) }
