@@ -89,6 +89,13 @@ test "an example that no rule matches is only right if the fallback is" {
   expect reorder(site_rules(), examples, [], is_prefix) is :contradiction(_)
 }
 
+test "an optional outcome falls back on none only if that's given as some(none)" {
+  rules: List<Rule<Text, Access?>> = [Rule { condition: "/admin", outcome: :deny }]
+  examples: List<Example<Text, Access?>> = [Example { input: "/blog", approved: none }]
+  expect reorder(rules, examples, [], is_prefix, fallback: some(none)) is :ordered(_)
+  expect reorder(rules, examples, [], is_prefix, fallback: none) is :contradiction(_)
+}
+
 test "each rule is tried on each example once, even to find a contradiction" {
   examples = [example("/admin/help/faq", :allow), example("/admin/help/edit", :deny)]
   var calls = 0
