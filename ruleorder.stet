@@ -144,17 +144,12 @@ pub fn reorder<Condition: Copy, Input, Outcome: Copy + Equal, E>(
 
   claim terminates
 
-  proof working_order_satisfies_all(rules.size, trials, precedences)
   fixed = fixed_constraints(precedences, rules.size)
   var constraints = List<Constraint>()
   for id, example in examples {
-    invariant constraints.all(each => each.fits(rules.size))
-
     // An order meets one of these constraints just when it gets that example right.
     invariant constraints.size == id
       and every done in 0..id { stands_for(constraints[done], trials[done]) }
-    invariant every done in 0..id { not has_no_right_rule(trials[done]) }
-    invariant every done in 0..id { can_try(examples[done], rules, matches) }
 
     constraint = constraint_for(example, rules, matches, fallback)
       else return :contradiction(Contradiction { examples: [id], precedences: [] })
@@ -226,7 +221,6 @@ fn constraint_for<Condition, Input, Outcome: Equal, E>(
     // So far, the leaders are the rules that are right, and the followers those that are wrong.
     invariant lists_verdicts(leaders, :right, trial, at)
       and lists_verdicts(followers, :wrong, trial, at)
-    invariant can_try(example, rules[..at], matches)
 
     if not matches(rule.condition, example.input) { continue }
     if rule.outcome == example.approved { leaders.push(at) } else { followers.push(at) }

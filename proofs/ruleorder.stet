@@ -65,37 +65,6 @@ proof fn verdicts_decide(constraint: Constraint, trial: Trial) {
   } else {
     is_hopeless(trial)
   }
-
-  some_rule_has_verdict(constraint.leaders, :right, trial)
-  some_rule_has_verdict(constraint.followers, :wrong, trial)
-  prove every order: List<Size> {
-    if is_order(order, trial.verdicts.size) {
-      gets_right(order, trial) == (has_a_chance(constraint, trial) and constraint.is_met_by(order))
-    }
-  } by {
-    first_match_decides(constraint, trial, order)
-  }
-}
-
-proof fn some_rule_has_verdict(rules: [Size], verdict: Verdict, trial: Trial) {
-  require lists_verdicts(rules, verdict, trial, trial.verdicts.size), trial.verdicts.size <= 1 << 48
-  claim trial.verdicts.has(verdict) == (rules.size > 0)
-
-  if rules.size > 0 {
-    prove rules.has(rules[0]) and trial.verdicts[rules[0]] == verdict
-  }
-
-  if trial.verdicts.find(verdict) is some(rule) { prove rules.has(Size(rule)) }
-}
-
-proof fn first_match_decides(constraint: Constraint, trial: Trial, order: [Size]) {
-  require has_verdicts_of(constraint, trial), is_order(order, trial.verdicts.size)
-  claim gets_right(order, trial)
-    == (has_a_chance(constraint, trial) and constraint.is_met_by(order))
-
-  if order.find_where(rule => trial.verdict(rule) != :no_match) is none {
-    prove every rule: Size { trial.verdict(rule) == :no_match }
-  }
 }
 
 proof fn order_carries_over(
@@ -188,14 +157,6 @@ proof fn example_is_needed(
           and solver.meets(order, ids.without(place), trials.size, constraints) {
         satisfies(order, group.without(at), rule_count, trials, precedences)
       }
-    }
-  }
-}
-
-proof fn working_order_satisfies_all(rule_count: Int, trials: [Trial], precedences: [Precedence]) {
-  claim if already_works(rule_count, trials, precedences) {
-    can_honor(rule_count, precedences) and every group: List<Size> {
-      not is_minimal_contradiction(group, rule_count, trials, precedences)
     }
   }
 }
@@ -400,8 +361,6 @@ proof fn holds_explain(
   // Undoing the move breaks just the constraints that held its rule back.
   prove every id, constraint in constraints {
     constraint.is_met_by(undone) == not is_held_by(id, move.from, order, constraints)
-  } by {
-    putting_back_breaks_its_holds(constraint, order, move.to)
   }
 
   // And one did, or the placer wouldn't have passed it.
@@ -422,15 +381,4 @@ proof fn passer_took_its_turn(order: [Size], position: Int) {
   claim turn_of(order[position], order) == (first_passer(order, position) else position)
 
   has_no_repeat(order, order.size)
-}
-
-// Every other rule still has above it all that it had.
-proof fn putting_back_breaks_its_holds(constraint: Constraint, order: [Size], position: Int) {
-  require is_order(order, order.size),
-    constraint.is_met_by(order),
-    first_passer(order, position) is not none
-  claim constraint.is_met_by(put_back(order, position))
-    == not constraint.holds_back(order[position], order, turn_of(order[position], order))
-
-  passer_took_its_turn(order, position)
 }

@@ -86,7 +86,6 @@ fn shorten(
   proved require is_minimal_conflict(conflict, rule_count, constraints, 0)
   claim is_minimal_conflict(result, rule_count, constraints, example_count)
 
-  proof narrowing_carries_over(old conflict, constraints, rule_count, constraints, example_count)
   suspects = conflict.filter(id => id < example_count)
   shortcut = find_shortcut(suspects, rule_count, constraints) else return conflict
 

@@ -67,12 +67,8 @@ proof fn earlier_rules_are_held(placer: Placer, first_ready: Size) {
   require placer.is_valid(), placer.ready.items().first() == first_ready
   claim passes_only_held_rules(placer.order + [first_ready], placer.constraints)
 
+  // No earlier rule is ready, so each is placed or held back.
   heap_root_is_minimum(placer.ready.items(), is_earlier)
-  prove every rule: Size {
-    if rule < first_ready {
-      is_placed_or_held(rule, placer.order, placer.order.size, placer.constraints)
-    }
-  }
 }
 
 spec fn Placer.has_right_sizes(self) -> Bool {

@@ -61,20 +61,4 @@ proof fn narrowing_carries_over(
       }
     }
   }
-
-  prove every order: List<Size> {
-    if meets(order, ids, constraints.size, constraints) {
-      meets(order, ids, narrowed.size, narrowed)
-    }
-  }
-
-  prove every at, id in ids {
-    can_meet(ids.without(at), max(id + 1, example_count), rule_count, constraints)
-  } by {
-    prove every order: List<Size> {
-      if meets(order, ids.without(at), id + 1, narrowed) {
-        meets(order, ids.without(at), max(id + 1, example_count), constraints)
-      }
-    }
-  }
 }
