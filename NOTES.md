@@ -1,22 +1,32 @@
 # Notes
 
 ## Open questions
-SPEC.md leaves these open. Each says what the package does today.
-- **What does an example get when no rule matches it?** The list's fallback outcome, if the caller gives one. If there's none, or it isn't the approved outcome, that example is a contradiction by itself.
-- **What if `matches` fails for a rule that an example never reaches?** The call fails, even if the current order works, or a precedence keeps that rule below one that matches. Every rule is tried on every example.
-- **What if the fixed precedences contradict each other?** No example is to blame, so the call fails and names one circle of precedences.
-- **How small is a "small group"?** None of its examples can be spared, and a quick search found no smaller one. It needn't be the smallest, which is NP-hard to find. Where each input matches a dozen of 1,000 rules with two outcomes, it can still have 200 examples. Only one group is reported at a time.
-- **What does "preferring the current order" mean, once a rule has to move?** From the top down, each position goes to the earliest rule that any working order could have there. That may not be the fewest moves.
-- **What is a "move"?** A rule that now comes after a rule that it used to come before. So when two rules trade places, the one that went down is the one that moved.
+There are none.
 
 ## What must always hold
-1. An order that I get back gives every example its approved outcome.
+1. Whichever way I ask for, an order that I get back gives every example its approved outcome.
 2. It honors every precedence that I fixed.
 3. It has each of my rules exactly once.
-4. If my order already works, it's left unchanged.
+4. If my order already works, it's left unchanged, whichever way I ask for.
 5. I'm only told of a contradiction if no order at all can satisfy its examples.
 6. If I remove any one example from a contradiction, some order satisfies the rest of it.
 7. Every move comes with the examples or precedences that called for it.
-8. No working order is closer to mine, from the top down, than the one that I get back.
+8. No working order is closer to mine, from the top down, than a lowered one.
 9. The precedences that I'm told to look at are enough to cause the trouble, and each is needed for it.
 10. No input makes the package panic or run forever.
+11. No working order is closer to mine, from the bottom up, than a raised one.
+12. A past input is listed exactly when its outcome changes, with the rules that really decide it.
+
+## Settled
+SPEC.md leaves these open, and the owner has settled them.
+- **An example that no rule matches** gets the list's fallback outcome, if the caller gives one. If there's none, or it isn't the approved outcome, that example is a contradiction by itself.
+- **A failure of `matches`** fails the call, even on a rule that the example or past input never reaches, and even if the current order works. Every rule is tried on each of them, at most once in any way.
+- **Precedences that contradict each other** fail the call, which names one circle of them. No example is to blame.
+- **A "small group"** has no example to spare, and a quick search found no smaller one. It needn't be the smallest, which is NP-hard to find. Where each input matches a dozen of 1,000 rules with two outcomes, it can still have 200 examples. Only one group is reported at a time.
+- **The way** is to lower, unless the caller asks to raise or for the gentler of the two. An order says which of the two made it.
+- **"Preferring the current order"**: in lowering, from the top down, each position goes to the earliest rule that any working order could have there. In raising, from the bottom up, each goes to the latest. The moves needn't be the fewest.
+- **A "move"** in a lowered order is a rule that now comes after a rule that it used to come before. In a raised order, it's one that now comes before a rule that it used to come after, and it names what would go wrong if it were put back just behind the last such rule in the new order.
+- **Past inputs** put no demand on the order. One changes if a different rule now decides it, and that rule's outcome differs from the old one's. So one that no rule matches never changes, and one that's given twice counts twice.
+- **The gentler way** gives the whole answer of the way that changes fewer past inputs. On a tie it's the one with fewer moves, and on a further tie it's lowering.
+- **A contradiction or a refusal of the precedences** is the same in every way, and past inputs are then not tried.
+- **Speed**: with a trivial `matches`, 2,000 rules, 20,000 examples and 100,000 past inputs, each matching a few rules, take under five seconds in any way.
