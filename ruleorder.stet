@@ -1,7 +1,8 @@
 // Reorders a first-match list of rules so that every example gets its approved outcome, or finds a
 // small group of examples that no order can satisfy.
 //
-// Rules, examples and precedences are named by their positions in the lists that you pass, from 0.
+// Rules, examples, precedences and past inputs are named by their positions in the lists that you
+// pass, from 0.
 
 pub module
 
@@ -12,7 +13,7 @@ part definitions, proofs/ruleorder
 import ./solver/constraint {
   Constraint, has_no_repeat, is_ascending, is_order, passes_only_held_rules,
 }
-import ./solver/delays { Delay, are_delays_of, turn_of }
+import ./solver/delays { Delay, are_delays_of, find_positions, turn_of }
 import ./solver/solver
 
 // The first rule whose condition matches an input decides that input's outcome.
@@ -35,6 +36,8 @@ pub data Ordering<Condition, Outcome> {
   // These are in the old list's order. The rules that aren't here kept their order among
   // themselves.
   moves: List<Move>,
+  // The past inputs that now get a different outcome, in ascending order.
+  changes: List<Change> = [],
 }
 
 // A rule that now comes after a rule that it used to come before. At least one example or
@@ -49,6 +52,10 @@ pub data Move {
   examples: List<Size>,
   precedences: List<Size>,
 }
+
+// A past input that a different rule now decides, with a different outcome. Both rules are named by
+// their positions in the old list.
+pub data Change { input: Size, old_rule: Size, new_rule: Size }
 
 pub data Contradiction {
   // No order that honors the precedences gets all of these right. Without any one, some order does.
@@ -71,14 +78,16 @@ PrecedenceError is Shown {
 
 // Returns an order that gets every example right and honors every precedence, or a contradiction.
 //
-// `matches` is called at most once for each rule and example. `fallback` is the outcome of an input
-// that no rule matches, if your list has one.
+// `matches` is called at most once for each rule and example, and once for each rule and past
+// input. `fallback` is the outcome of an input that no rule matches, if your list has one. The
+// `past` inputs put no demand on the order, which only lists those that it changes.
 pub fn reorder<Condition: Copy, Input, Outcome: Copy + Equal, E>(
   rules: [Rule<Condition, Outcome>],
   examples: [Example<Input, Outcome>],
   precedences: [Precedence],
   matches: fn(Condition, Input) -> Bool fails E,
   fallback: Outcome? = none,
+  past: [Input] = [],
 ) -> Answer<Condition, Outcome> fails PrecedenceError | E {
   spec trials = examples.map(example => trial_of(example, rules, matches, fallback))
   spec can_match_fail = any example in examples { not can_try(example, rules, matches) }
@@ -165,7 +174,9 @@ pub fn reorder<Condition: Copy, Input, Outcome: Copy + Equal, E>(
       proof order_carries_over(order, constraints, rules.size, trials, precedences)
       moves = delays.map(delay => move_for(delay, examples.size))
       proof moves_carry_over(moves, delays, order, constraints, trials, precedences)
-      :ordered(Ordering { rules: order.map(rule => rules[rule]), order, moves })
+      matched = past.map(input => rules_matching(input, rules, matches))
+      changes = find_changes(order, rules, matched)
+      :ordered(Ordering { rules: order.map(rule => rules[rule]), order, moves, changes })
     }
     :conflict(ids) => {
       group = examples_among(ids, examples.size)
@@ -234,6 +245,42 @@ fn constraint_for<Condition, Input, Outcome: Equal, E>(
   } else {
     Constraint { leaders, followers }
   }
+}
+
+fn rules_matching<Condition, Input, Outcome, E>(
+  input: Input,
+  rules: [Rule<Condition, Outcome>],
+  matches: fn(Condition, Input) -> Bool fails E,
+) -> List<Size> fails E {
+  var matching = List<Size>()
+  for at, rule in rules {
+    if matches(rule.condition, input) { matching.push(at) }
+  }
+
+  matching
+}
+
+// `matched` has the rules that match each past input, in ascending order.
+fn find_changes<Condition, Outcome: Equal>(
+  order: [Size],
+  rules: [Rule<Condition, Outcome>],
+  matched: [List<Size>],
+) -> List<Change> {
+  if matched.is_empty() { return [] }
+
+  positions = find_positions(order)
+  var changes = List<Change>()
+  for input, matching in matched {
+    old_rule = matching.first() else continue
+    new_rule = matching.min_by(rule => positions[rule]) else never
+
+    // An outcome such as NaN differs from itself, so the rules have to be compared too.
+    if new_rule != old_rule and rules[new_rule].outcome != rules[old_rule].outcome {
+      changes.push(Change { input, old_rule, new_rule })
+    }
+  }
+
+  changes
 }
 
 fn move_for(delay: Delay, example_count: Size) -> Move {

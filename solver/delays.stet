@@ -61,7 +61,8 @@ pub fn find_delays(order: [Size], constraints: [Constraint]) -> List<Delay> {
   delays
 }
 
-fn find_positions(order: [Size]) -> List<Size> {
+// For each rule, where it is in the order.
+pub fn find_positions(order: [Size]) -> List<Size> {
   proved require is_order(order, order.size)
   claim result.size == order.size
   claim every position, rule in order { result[rule] == position }

@@ -3,7 +3,7 @@
 
 import random
 import ruleorder {
-  Contradiction, Example, Move, Ordering, Precedence, PrecedenceError, Rule, reorder,
+  Change, Contradiction, Example, Move, Ordering, Precedence, PrecedenceError, Rule, reorder,
 }
 
 // A rule's condition is its own position, and an input lists the rules that match it.
@@ -12,6 +12,7 @@ data World {
   examples: List<Example<List<Size>, Int>>,
   precedences: List<Precedence>,
   fallback: Int?,
+  past: List<List<Size>> = [],
 }
 
 // Every order, sorted as a dictionary would sort them.
@@ -104,6 +105,7 @@ fn World.check(self, search: Search) -> ignorable Ending {
     @precedences,
     (rule, input) => input.has(rule),
     @fallback,
+    past: @past,
   ) catch e {
     return @check_refusal(e, search)
   }
@@ -144,6 +146,21 @@ fn World.check_ordering(self, found: Ordering<Size, Int>, search: Search) {
   expect found.rules == best.map(rule => @rules[rule])
   expect found.moves == @moves_in(best)
   expect found.moves.all(move => move.examples.size + move.precedences.size > 0)
+  expect found.changes == @changes_in(best)
+}
+
+// Runs each past input down the old list and the new one.
+fn World.changes_in(self, order: [Size]) -> List<Change> {
+  var changes = List<Change>()
+  for id, input in @past {
+    old_rule = @rules.find_where(rule => input.has(rule.condition)) else continue
+    new_rule = order.first_where(rule => input.has(rule)) else panic("a rule was lost")
+    if @rules[old_rule].outcome != @rules[new_rule].outcome {
+      changes.push(Change { input: id, old_rule, new_rule })
+    }
+  }
+
+  changes
 }
 
 // Puts each rule that was passed back ahead of the first that passed it, and sees what goes wrong.
@@ -212,6 +229,7 @@ test "every world of three rules, two outcomes, two examples and up to one prece
     precedences.push(Precedence { earlier: each(0..3), later: each(0..3) })
   }
 
+  past = List.filled_by(8, bits => example_from(bits).input)
   for first in 0..16 {
     for second in 0..16 {
       World {
@@ -219,9 +237,16 @@ test "every world of three rules, two outcomes, two examples and up to one prece
         examples: [example_from(first), example_from(second)],
         precedences,
         fallback,
+        past,
       }.check(search)
     }
   }
+}
+
+fn random_past(edit rng: random.Rng, rule_count: Size) -> List<List<Size>> {
+  List.filled_by(rng.below(2 * rule_count), _ => {
+    List.filled_by(rng.below(5), _ => Size(rng.below(rule_count)))
+  })
 }
 
 // An example is approved as one of its rules would judge it, or else most worlds would end at a
@@ -238,7 +263,7 @@ fn random_world(edit rng: random.Rng, rule_count: Size) -> World {
     Precedence { earlier, later: (earlier + 1 + rng.below(rule_count - 1)) % rule_count }
   })
 
-  World { rules, examples, precedences, fallback: none }
+  World { rules, examples, precedences, fallback: none, past: random_past(edit rng, rule_count) }
 }
 
 test "random worlds of up to six rules" {
@@ -331,7 +356,7 @@ fn large_world(edit rng: random.Rng, rule_count: Size, stray_count: Size) -> Wor
     examples.push(Example { approved: rules[input[0]].outcome, input })
   }
 
-  World { rules, examples, precedences, fallback: 0 }
+  World { rules, examples, precedences, fallback: 0, past: random_past(edit rng, rule_count) }
 }
 
 test "larger worlds get the same order and moves as by placing one rule at a time" (seed: u64) {
