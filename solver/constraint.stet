@@ -7,6 +7,9 @@
 pub data Constraint { leaders: List<Size>, followers: List<Size> }
   where every at in 1..followers.size { followers[at - 1] < followers[at] }
 
+// A gate has no leader, so it keeps its rule out of the order until it's waived.
+pub fn gate_for(rule: Size) -> Constraint { Constraint { leaders: [], followers: [rule] } }
+
 // Whether it names only rules that are in the list.
 pub fn Constraint.fits(self, rule_count: Size) -> Bool {
   @leaders.all(rule => rule < rule_count) and @followers.all(rule => rule < rule_count)

@@ -5,6 +5,7 @@
 
 part proofs/placer
 
+import bitset { BitSet }
 import ./constraint {
   Constraint, followers_ascend, is_order, is_placed_or_held, passes_only_held_rules,
 }
@@ -50,6 +51,9 @@ pub fn Placer.new(rule_count: Size, constraints: [Constraint]) -> Placer {
 
 pub fn Placer.is_complete(self) -> Bool { @order.size == @rule_count }
 
+// This is only right while the placer has placed all that it can, as it has between calls.
+pub fn Placer.has_placed(self, rule: Size) -> Bool { @holds[rule] == 0 }
+
 // Gives up on a constraint, and places the rules that this frees.
 pub fn Placer.waive(edit self, id: Size) {
   proved require @is_valid() and id < @constraints.size
@@ -61,6 +65,40 @@ pub fn Placer.waive(edit self, id: Size) {
 
   @close(id, :waived)
   @place_ready_rules()
+}
+
+// Puts a waived gate back in force. That takes back its rule and all that came after it, and then
+// places those that can do without it. The rules above it aren't visited.
+pub fn Placer.shut_gate(edit self, id: Size) {
+  rule = @constraints[id].followers[0]
+  position = @order.find_last_where(placed => placed == rule) else never
+  taken = @order.split_off(position)
+  @reopen_those_met_by(taken)
+  @reopen(id)
+  for each in taken {
+    if @holds[each] == 0 { @ready.push(each, is_earlier) }
+  }
+
+  @place_ready_rules()
+}
+
+// Reopens the constraints that have no leader in the order, now that these rules are out of it.
+fn Placer.reopen_those_met_by(edit self, taken: [Size]) {
+  is_taken = BitSet.of(taken)
+  for rule in taken {
+    for at in 0..@led_by[rule].size {
+      id = @led_by[rule][at]
+      if @states[id] != :met { continue }
+      if @constraints[id].leaders.all(leader => is_taken.has(leader) or @holds[leader] > 0) {
+        @reopen(id)
+      }
+    }
+  }
+}
+
+fn Placer.reopen(edit self, id: Size) {
+  for rule in @constraints[id].followers { @holds[rule] = Size(@holds[rule] + 1) }
+  @states[id] = :open
 }
 
 fn Placer.place_ready_rules(edit self) {
