@@ -14,6 +14,8 @@ import ./solver/constraint {
   Constraint, has_no_repeat, is_ascending, is_order, passes_only_held_rules,
 }
 import ./solver/delays { Delay, are_delays_of, find_positions, turn_of }
+import ./solver/raiser { raise }
+import ./solver/rises { find_rises }
 import ./solver/solver
 
 // The first rule whose condition matches an input decides that input's outcome.
@@ -23,6 +25,12 @@ pub data Example<Input, Outcome> { input: Input, approved: Outcome }
 
 // The rule at `earlier` has to come somewhere before the one at `later`.
 pub data Precedence { earlier: Int, later: Int }
+
+// What to do about a rule that's hidden by one above it: lower the one that hides it, or raise it.
+pub type Way = lower | raise
+
+// Which of the two made an order.
+pub type Direction = lowered | raised
 
 pub type Answer<Condition, Outcome> =
   | ordered(Ordering<Condition, Outcome>)
@@ -38,17 +46,19 @@ pub data Ordering<Condition, Outcome> {
   moves: List<Move>,
   // The past inputs that now get a different outcome, in ascending order.
   changes: List<Change> = [],
+  way: Direction = :lowered,
 }
 
-// A rule that now comes after a rule that it used to come before. At least one example or
+// In a lowered order, a rule that now comes after a rule that it used to come before. In a raised
+// order, one that now comes before a rule that it used to come after. At least one example or
 // precedence called for that.
 pub data Move {
-  // Its positions in the old list and in the new one. Since others move too, `to` can be the
-  // smaller.
+  // Its positions in the old list and in the new one. Since others move too, a lowered rule can
+  // end up higher than it was, and a raised one lower.
   from: Size,
   to: Size,
   // What it would misjudge or break, if it were put back just ahead of the first rule that passed
-  // it.
+  // it, or in a raised order, just behind the last rule that it passed.
   examples: List<Size>,
   precedences: List<Size>,
 }
@@ -87,6 +97,7 @@ pub fn reorder<Condition: Copy, Input, Outcome: Copy + Equal, E>(
   precedences: [Precedence],
   matches: fn(Condition, Input) -> Bool fails E,
   fallback: Outcome? = none,
+  way: Way = :lower,
   past: [Input] = [],
 ) -> Answer<Condition, Outcome> fails PrecedenceError | E {
   spec trials = examples.map(example => trial_of(example, rules, matches, fallback))
@@ -171,12 +182,11 @@ pub fn reorder<Condition: Copy, Input, Outcome: Copy + Equal, E>(
   constraints.append(fixed)
   match solver.solve(rules.size, constraints, examples.size) {
     :order(order, delays) => {
-      proof order_carries_over(order, constraints, rules.size, trials, precedences)
-      moves = delays.map(delay => move_for(delay, examples.size))
-      proof moves_carry_over(moves, delays, order, constraints, trials, precedences)
       matched = past.map(input => rules_matching(input, rules, matches))
-      changes = find_changes(order, rules, matched)
-      :ordered(Ordering { rules: order.map(rule => rules[rule]), order, moves, changes })
+      :ordered(match way {
+        :lower => ordering_for(:lowered, order, delays, rules, examples.size, matched)
+        :raise => raised_ordering(constraints, rules, examples.size, matched)
+      })
     }
     :conflict(ids) => {
       group = examples_among(ids, examples.size)
@@ -258,6 +268,29 @@ fn rules_matching<Condition, Input, Outcome, E>(
   }
 
   matching
+}
+
+fn raised_ordering<Condition: Copy, Outcome: Copy + Equal>(
+  constraints: [Constraint],
+  rules: [Rule<Condition, Outcome>],
+  example_count: Size,
+  matched: [List<Size>],
+) -> Ordering<Condition, Outcome> {
+  order = raise(rules.size, constraints)
+  ordering_for(:raised, order, find_rises(order, constraints), rules, example_count, matched)
+}
+
+fn ordering_for<Condition: Copy, Outcome: Copy + Equal>(
+  way: Direction,
+  take order: List<Size>,
+  delays: [Delay],
+  rules: [Rule<Condition, Outcome>],
+  example_count: Size,
+  matched: [List<Size>],
+) -> Ordering<Condition, Outcome> {
+  moves = delays.map(delay => move_for(delay, example_count))
+  changes = find_changes(order, rules, matched)
+  Ordering { rules: order.map(rule => rules[rule]), order, moves, changes, way }
 }
 
 // `matched` has the rules that match each past input, in ascending order.

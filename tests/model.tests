@@ -3,7 +3,8 @@
 
 import random
 import ruleorder {
-  Change, Contradiction, Example, Move, Ordering, Precedence, PrecedenceError, Rule, reorder,
+  Answer, Change, Contradiction, Example, Move, Ordering, Precedence, PrecedenceError, Rule, Way,
+  reorder,
 }
 
 // A rule's condition is its own position, and an input lists the rules that match it.
@@ -56,8 +57,8 @@ fn World.works(self, order: [Size]) -> Bool {
 
 // Places the earliest rule that breaks no precedence and misjudges no remaining example, until
 // there's none.
-fn World.place_one_at_a_time(self) -> List<Size>? {
-  var order = List<Size>(), unplaced = List.filled_by(@rules.size, at => Size(at))
+fn World.place_above(self, bottom: [Size], take unplaced: List<Size>) -> List<Size>? {
+  var order = List<Size>()
   var remaining = copy @examples, waiting = copy @precedences
   while not unplaced.is_empty() {
     next = unplaced.remove(try unplaced.find_where(rule => {
@@ -70,6 +71,7 @@ fn World.place_one_at_a_time(self) -> List<Size>? {
     waiting.retain(precedence => precedence.earlier != next)
   }
 
+  order.extend(bottom)
   if @works(order) { order } else { none }
 }
 
@@ -78,8 +80,31 @@ type Search = among(List<List<Size>>) | one_at_a_time
 fn World.best_order(self, search: Search) -> List<Size>? {
   match search {
     :among(orders) => try orders.first_where(order => @works(order))
-    :one_at_a_time => @place_one_at_a_time()
+    :one_at_a_time => @place_above([], List.filled_by(@rules.size, at => Size(at)))
   }
+}
+
+// From the bottom up, each position goes to the latest rule that any working order could have
+// there.
+fn World.raised_order(self, search: Search) -> List<Size>? {
+  match search {
+    :among(orders) => try orders.filter(order => @works(order)).max_by(order => order.reversed())
+    :one_at_a_time => @settle_one_at_a_time()
+  }
+}
+
+// A rule can go just above the settled ones if the rest can all be placed without it.
+fn World.settle_one_at_a_time(self) -> List<Size>? {
+  var settled = List<Size>(), unsettled = List.filled_by(@rules.size, at => Size(at))
+  while not unsettled.is_empty() {
+    at = try unsettled.find_last_where(rule => {
+      @place_above([rule] + settled, unsettled.filter(other => other != rule)) is not none
+    })
+
+    settled.insert(0, unsettled.remove(at))
+  }
+
+  settled
 }
 
 fn World.is_solvable(self, search: Search) -> Bool { @best_order(search) is not none }
@@ -97,25 +122,27 @@ fn World.first_hopeless(self, search: Search) -> Size? {
 
 type Ending = unchanged | moved | hopeless_example | clash | circular | unknown_rule
 
+fn World.answer(self, way: Way) -> Answer<Size, Int> {
+  reorder(@rules, @examples, @precedences, (rule, input) => input.has(rule), @fallback, way, @past)
+}
+
 // Returns the kind of answer that it checked.
 fn World.check(self, search: Search) -> ignorable Ending {
-  answer = reorder(
-    @rules,
-    @examples,
-    @precedences,
-    (rule, input) => input.has(rule),
-    @fallback,
-    past: @past,
-  ) catch e {
+  answer = @answer(:lower) catch e {
+    for way in Way.all { expect @answer(way) fails e }
     return @check_refusal(e, search)
   }
 
   match answer {
     :ordered(found) => {
       @check_ordering(found, search)
+
+      // The plain way to raise is slow, so larger worlds have tests of their own.
+      if @rules.size <= 6 { _ = @check_raising(search) }
       if found.moves.is_empty() { :unchanged } else { :moved }
     }
     :contradiction(found) => {
+      for way in Way.all { expect @answer(way) == answer }
       @check_contradiction(found, search)
       hopeless = @first_hopeless(search) else return :clash
       expect found == Contradiction { examples: [hopeless], precedences: [] }
@@ -142,11 +169,22 @@ fn World.check_refusal(self, error: PrecedenceError, search: Search) -> Ending {
 fn World.check_ordering(self, found: Ordering<Size, Int>, search: Search) {
   // The current order is the first of all, so this also says that it's kept if it works.
   best = @best_order(search) else panic("no order works")
-  expect found.order == best
+  expect found.way == :lowered and found.order == best
   expect found.rules == best.map(rule => @rules[rule])
   expect found.moves == @moves_in(best)
   expect found.moves.all(move => move.examples.size + move.precedences.size > 0)
   expect found.changes == @changes_in(best)
+}
+
+fn World.check_raising(self, search: Search) -> Ordering<Size, Int> {
+  :ordered(found) = @answer(:raise) else panic("expected an order")
+  best = @raised_order(search) else panic("no order works")
+  expect found.way == :raised and found.order == best
+  expect found.rules == best.map(rule => @rules[rule])
+  expect found.moves == @rises_in(best)
+  expect found.moves.all(move => move.examples.size + move.precedences.size > 0)
+  expect found.changes == @changes_in(best)
+  found
 }
 
 // Runs each past input down the old list and the new one.
@@ -168,22 +206,37 @@ fn World.moves_in(self, order: [Size]) -> List<Move> {
   var moves = List<Move>()
   for to, rule in order {
     passed_at = order[..to].find_where(other => other > rule) else continue
-    var undone = copy order
-    undone.insert(passed_at, undone.remove(to))
-
-    var move = Move { from: rule, to, examples: [], precedences: [] }
-    for id, example in @examples {
-      if not @gets_right(undone, example) { move.examples.push(id) }
-    }
-
-    for id, precedence in @precedences {
-      if not honors(undone, precedence) { move.precedences.push(id) }
-    }
-
-    moves.push(move)
+    moves.push(@move_undone_at(passed_at, to, order))
   }
 
   moves.sorted_by(move => move.from)
+}
+
+// Puts each rule that passed another back behind the last that it passed, and sees what goes wrong.
+fn World.rises_in(self, order: [Size]) -> List<Move> {
+  var moves = List<Move>()
+  for to, rule in order {
+    passed_at = order.find_last_where(other => other < rule) else continue
+    if passed_at > to { moves.push(@move_undone_at(passed_at, to, order)) }
+  }
+
+  moves.sorted_by(move => move.from)
+}
+
+fn World.move_undone_at(self, passed_at: Size, to: Size, order: [Size]) -> Move {
+  var undone = copy order
+  undone.insert(passed_at, undone.remove(to))
+
+  var move = Move { from: order[to], to, examples: [], precedences: [] }
+  for id, example in @examples {
+    if not @gets_right(undone, example) { move.examples.push(id) }
+  }
+
+  for id, precedence in @precedences {
+    if not honors(undone, precedence) { move.precedences.push(id) }
+  }
+
+  move
 }
 
 fn World.check_contradiction(self, found: Contradiction, search: Search) {
@@ -363,6 +416,28 @@ test "larger worlds get the same order and moves as by placing one rule at a tim
   var rng = random.new(seed)
   world = large_world(edit rng, rng.between(7, 140), 0)
   expect world.check(:one_at_a_time) is :moved | :unchanged
+}
+
+test "larger worlds are raised as by settling one rule at a time" {
+  var rng = random.new(each(0..3))
+  _ = large_world(edit rng, each(10, 30, 90), 0).check_raising(:one_at_a_time)
+}
+
+// With two outcomes, an example often has several right rules, and some of them wait for others.
+test "worlds where most examples have a choice of rules are raised in the same way" (seed: u64) {
+  var rng = random.new(seed)
+  rule_count = Size(rng.between(7, 16))
+  var hidden = List.filled_by(rule_count, at => Size(at))
+  rng.shuffle(edit hidden)
+
+  rules = rules_with(List.filled_by(rule_count, _ => Int(rng.below(2))))
+  var world = World { rules, examples: [], precedences: [], fallback: none }
+  world.examples = List.filled_by(rng.below(3 * rule_count), _ => {
+    world.judged_by(hidden, rng.sample(hidden, rng.between(3, 5)))
+  })
+
+  world.past = random_past(edit rng, rule_count)
+  _ = world.check_raising(:one_at_a_time)
 }
 
 test "a contradiction in a larger world has no example or precedence to spare" {

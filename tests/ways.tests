@@ -1,7 +1,7 @@
 // A bookkeeper's rules, where AMAZON hides KINDLE from far above it.
 
 import ruleorder {
-  Answer, Change, Contradiction, Example, Move, Ordering, Precedence, Rule, reorder,
+  Answer, Change, Contradiction, Example, Move, Ordering, Precedence, Rule, Way, reorder,
 }
 
 data Ledger {
@@ -19,12 +19,12 @@ data Ledger {
 
 fn is_in(word: Text, payment: Text) -> Bool { payment.contains(word) }
 
-fn Ledger.answer<E>(self, matches: fn(Text, Text) -> Bool fails E) -> Answer<Text, Text> {
-  reorder(@rules, @examples, @precedences, matches, @fallback, past: @past)
+fn Ledger.answer<E>(self, way: Way, matches: fn(Text, Text) -> Bool fails E) -> Answer<Text, Text> {
+  reorder(@rules, @examples, @precedences, matches, @fallback, way, @past)
 }
 
-fn Ledger.ordering(self) -> Ordering<Text, Text> {
-  :ordered(found) = @answer(is_in) else panic("expected an order")
+fn Ledger.ordering(self, way: Way) -> Ordering<Text, Text> {
+  :ordered(found) = @answer(way, is_in) else panic("expected an order")
   found
 }
 
@@ -33,15 +33,71 @@ fn change(input: Size, old_rule: Size, new_rule: Size) -> Change {
 }
 
 test "lowering the broad rule changes an input that had nothing to do with the example" {
-  found = Ledger {}.ordering()
-  expect found.order == [1, 2, 3, 0]
+  found = Ledger {}.ordering(:lower)
+  expect found.way == :lowered and found.order == [1, 2, 3, 0]
   expect found.moves == [Move { from: 0, to: 3, examples: [0], precedences: [] }]
   expect found.changes == [change(0, 0, 1), change(1, 0, 3)]
 }
 
+test "naming no way lowers" {
+  Ledger { rules, examples, past, .. } = Ledger {}
+  expect reorder(rules, examples, [], is_in, past: past) == Ledger {}.answer(:lower, is_in)
+}
+
+test "raising the hidden rule changes only the input that's like the example" {
+  found = Ledger {}.ordering(:raise)
+  expect found.way == :raised and found.order == [3, 0, 1, 2]
+  expect found.moves == [Move { from: 3, to: 0, examples: [0], precedences: [] }]
+  expect found.changes == [change(1, 0, 3)]
+}
+
+test "a past input that's given twice counts twice" {
+  ledger = Ledger { past: ["KINDLE FEE", "AMAZON FEE", "KINDLE FEE"] }
+  expect ledger.ordering(:raise).changes == [change(0, 1, 3), change(2, 1, 3)]
+}
+
+test "a raised rule takes along a rule that has to stay before it" {
+  ledger = Ledger { precedences: [Precedence { earlier: 2, later: 3 }] }
+  found = ledger.ordering(:raise)
+  expect found.order == [2, 3, 0, 1]
+  expect found.moves == [
+    Move { from: 2, to: 0, examples: [], precedences: [0] },
+    Move { from: 3, to: 1, examples: [0], precedences: [] },
+  ]
+
+  expect found.changes == [change(1, 0, 3), change(2, 1, 2)]
+}
+
+test "both ways can give one order, with different moves, and a new rule needn't be a change" {
+  ledger = Ledger {
+    rules: [
+      Rule { condition: "A", outcome: "x" },
+      Rule { condition: "B", outcome: "y" },
+      Rule { condition: "C", outcome: "y" },
+    ],
+    examples: [Example { input: "ABC", approved: "y" }, Example { input: "AB", approved: "x" }],
+    past: ["BC"],
+  }
+
+  lowered = ledger.ordering(:lower)
+  raised = ledger.ordering(:raise)
+  expect lowered.order == [2, 0, 1] and raised.order == [2, 0, 1]
+  expect lowered.moves.map(move => move.from) == [0, 1]
+  expect raised.moves == [Move { from: 2, to: 0, examples: [0], precedences: [] }]
+  expect lowered.changes.is_empty() and raised.changes.is_empty()
+}
+
+test "an order that already works is left unchanged in every way" {
+  way = each(Way.all)
+  ledger = Ledger { examples: [Example { input: "AMAZON KINDLE", approved: "supplies" }] }
+  found = ledger.ordering(way)
+  expect found.order == [0, 1, 2, 3] and found.moves.is_empty() and found.changes.is_empty()
+  expect found.way == if way == :raise { :raised } else { :lowered }
+}
+
 test "a past input that no rule matches never changes, with a fallback or without" {
   fallback: Text? = if each(true, false) { "other" } else { none }
-  expect Ledger { fallback, past: ["CASH"] }.ordering().changes.is_empty()
+  expect Ledger { fallback, past: ["CASH"] }.ordering(each(Way.all)).changes.is_empty()
 }
 
 test "a past input that the same rule still decides doesn't change, even if its outcome is NaN" {
@@ -59,7 +115,7 @@ test "a past input that the same rule still decides doesn't change, even if its 
 
 test "each rule is tried once on each example and past input" {
   var tried = List<(Text, Text)>()
-  _ = Ledger {}.answer((word, payment) => {
+  _ = Ledger {}.answer(each(Way.all), (word, payment) => {
     tried.push((word, payment))
     is_in(word, payment)
   })
@@ -76,7 +132,7 @@ fn fails_on_cash(word: Text, payment: Text) -> Bool {
 
 test "a failure on a past input fails the call, even if the order already works" {
   ledger = each(Ledger {}, Ledger { examples: [] })
-  expect ledger.answer(fails_on_cash) fails Unreadable { payment: "CASH" }
+  expect ledger.answer(each(Way.all), fails_on_cash) fails Unreadable { payment: "CASH" }
 }
 
 fn never_on_past(word: Text, payment: Text) -> Bool {
@@ -85,17 +141,19 @@ fn never_on_past(word: Text, payment: Text) -> Bool {
 }
 
 test "past inputs aren't tried once there's a contradiction" {
+  way = each(Way.all)
   var ledger = Ledger {}
   ledger.examples.push(Example { input: "AMAZON KINDLE", approved: "supplies" })
   clash = Contradiction { examples: [0, 1], precedences: [] }
-  expect ledger.answer(fails_on_cash) == :contradiction(clash)
-  expect ledger.answer(never_on_past) == :contradiction(clash)
+  expect ledger.answer(way, fails_on_cash) == :contradiction(clash)
+  expect ledger.answer(way, never_on_past) == :contradiction(clash)
 
   ledger.examples.push(Example { input: "RAIL", approved: "meals" })
-  expect ledger.answer(never_on_past) == :contradiction(Contradiction { ..clash, examples: [2] })
+  expect ledger.answer(way, never_on_past)
+    == :contradiction(Contradiction { ..clash, examples: [2] })
 }
 
 test "past inputs aren't tried once the precedences are refused" {
   ledger = Ledger { precedences: [Precedence { earlier: 1, later: 1 }] }
-  expect ledger.answer(never_on_past) fails :circular([0])
+  expect ledger.answer(each(Way.all), never_on_past) fails :circular([0])
 }
