@@ -27,7 +27,9 @@ pub data Example<Input, Outcome> { input: Input, approved: Outcome }
 pub data Precedence { earlier: Int, later: Int }
 
 // What to do about a rule that's hidden by one above it: lower the one that hides it, or raise it.
-pub type Way = lower | raise
+// The gentler way is the one that changes fewer past inputs, or else has fewer moves, or else
+// lowers.
+pub type Way = lower | raise | gentler
 
 // Which of the two made an order.
 pub type Direction = lowered | raised
@@ -186,6 +188,10 @@ pub fn reorder<Condition: Copy, Input, Outcome: Copy + Equal, E>(
       :ordered(match way {
         :lower => ordering_for(:lowered, order, delays, rules, examples.size, matched)
         :raise => raised_ordering(constraints, rules, examples.size, matched)
+        :gentler => gentler_of(
+          ordering_for(:lowered, order, delays, rules, examples.size, matched),
+          raised_ordering(constraints, rules, examples.size, matched),
+        )
       })
     }
     :conflict(ids) => {
@@ -268,6 +274,15 @@ fn rules_matching<Condition, Input, Outcome, E>(
   }
 
   matching
+}
+
+fn gentler_of<Condition, Outcome>(
+  take lowered: Ordering<Condition, Outcome>,
+  take raised: Ordering<Condition, Outcome>,
+) -> Ordering<Condition, Outcome> {
+  is_raising_gentler =
+    (raised.changes.size, raised.moves.size) < (lowered.changes.size, lowered.moves.size)
+  if is_raising_gentler { raised } else { lowered }
 }
 
 fn raised_ordering<Condition: Copy, Outcome: Copy + Equal>(

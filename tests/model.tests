@@ -138,7 +138,7 @@ fn World.check(self, search: Search) -> ignorable Ending {
       @check_ordering(found, search)
 
       // The plain way to raise is slow, so larger worlds have tests of their own.
-      if @rules.size <= 6 { _ = @check_raising(search) }
+      if @rules.size <= 6 { @check_gentler(found, @check_raising(search)) }
       if found.moves.is_empty() { :unchanged } else { :moved }
     }
     :contradiction(found) => {
@@ -185,6 +185,15 @@ fn World.check_raising(self, search: Search) -> Ordering<Size, Int> {
   expect found.moves.all(move => move.examples.size + move.precedences.size > 0)
   expect found.changes == @changes_in(best)
   found
+}
+
+fn World.check_gentler(self, lowered: Ordering<Size, Int>, raised: Ordering<Size, Int>) {
+  :ordered(found) = @answer(:gentler) else panic("expected an order")
+  if raised.changes.size != lowered.changes.size {
+    expect found == if raised.changes.size < lowered.changes.size { raised } else { lowered }
+  } else {
+    expect found == if raised.moves.size < lowered.moves.size { raised } else { lowered }
+  }
 }
 
 // Runs each past input down the old list and the new one.

@@ -49,11 +49,20 @@ test "raising the hidden rule changes only the input that's like the example" {
   expect found.way == :raised and found.order == [3, 0, 1, 2]
   expect found.moves == [Move { from: 3, to: 0, examples: [0], precedences: [] }]
   expect found.changes == [change(1, 0, 3)]
+  expect Ledger {}.ordering(:gentler) == found
 }
 
 test "a past input that's given twice counts twice" {
   ledger = Ledger { past: ["KINDLE FEE", "AMAZON FEE", "KINDLE FEE"] }
   expect ledger.ordering(:raise).changes == [change(0, 1, 3), change(2, 1, 3)]
+
+  gentler = ledger.ordering(:gentler)
+  expect gentler == ledger.ordering(:lower) and gentler.changes == [change(1, 0, 1)]
+}
+
+test "with no past inputs and one move each, the gentler way lowers" {
+  ledger = Ledger { past: [] }
+  expect ledger.ordering(:gentler) == ledger.ordering(:lower)
 }
 
 test "a raised rule takes along a rule that has to stay before it" {
@@ -66,6 +75,12 @@ test "a raised rule takes along a rule that has to stay before it" {
   ]
 
   expect found.changes == [change(1, 0, 3), change(2, 1, 2)]
+
+  // Lowering changes as many past inputs, but has fewer moves.
+  gentler = ledger.ordering(:gentler)
+  expect gentler == ledger.ordering(:lower)
+    and gentler.changes.size == 2
+    and gentler.moves.size == 1
 }
 
 test "both ways can give one order, with different moves, and a new rule needn't be a change" {
@@ -85,6 +100,7 @@ test "both ways can give one order, with different moves, and a new rule needn't
   expect lowered.moves.map(move => move.from) == [0, 1]
   expect raised.moves == [Move { from: 2, to: 0, examples: [0], precedences: [] }]
   expect lowered.changes.is_empty() and raised.changes.is_empty()
+  expect ledger.ordering(:gentler) == raised
 }
 
 test "an order that already works is left unchanged in every way" {
