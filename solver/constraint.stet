@@ -10,6 +10,8 @@ pub data Constraint { leaders: List<Size>, followers: List<Size> }
 // A gate has no leader, so it keeps its rule out of the order until it's waived.
 pub fn gate_for(rule: Size) -> Constraint { Constraint { leaders: [], followers: [rule] } }
 
+pub spec fn Constraint.is_gate(self) -> Bool { @leaders.size == 0 and @followers.size == 1 }
+
 // Whether it names only rules that are in the list.
 pub fn Constraint.fits(self, rule_count: Size) -> Bool {
   @leaders.all(rule => rule < rule_count) and @followers.all(rule => rule < rule_count)
