@@ -61,6 +61,10 @@ pub spec fn is_order(order: [Size], rule_count: Int) -> Bool {
     }
 }
 
+pub spec fn is_solution(order: [Size], rule_count: Int, constraints: [Constraint]) -> Bool {
+  is_order(order, rule_count) and every constraint in constraints { constraint.is_met_by(order) }
+}
+
 pub spec fn is_ascending(ids: [Size]) -> Bool {
   every at, id in ids {
     every earlier in 0..at { ids[earlier] < id }

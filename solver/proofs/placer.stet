@@ -45,10 +45,18 @@ pub proof fn stuck_means_no_order(placer: Placer, order: [Size]) {
   }
 }
 
+// A rule that it has left out is held back by a constraint that's still in force.
+pub proof fn left_out_means_held(placer: Placer, rule: Size) {
+  require placer.is_valid(), placer.is_at_rest(), rule < placer.rule_count
+  claim placer.order.has(rule) or any id, constraint in placer.constraints {
+    not placer.is_waived(id) and constraint.holds_back(rule, placer.order, placer.order.size)
+  }
+}
+
 // In an order that works, each rule is freed by those above it, so a placer gets to all of them.
-proof fn has_placed_start_of(placer: Placer, order: [Size], end: Int) {
-  require placer.is_valid(), placer.is_at_rest()
-  require is_order(order, placer.rule_count), placer.allows(order), 0 <= end <= order.size
+pub proof fn has_placed_start_of(placer: Placer, order: [Size], end: Int) {
+  require placer.is_valid(), placer.is_at_rest(), every rule in order { rule < placer.rule_count }
+  require placer.allows(order), 0 <= end <= order.size
   claim every at in 0..end { placer.order.has(order[at]) }
 
   if end > 0 {
@@ -78,7 +86,7 @@ spec fn Placer.has_right_sizes(self) -> Bool {
     and every constraint in @constraints { constraint.fits(@holds.size) }
 }
 
-spec fn is_leader_index(led_by: [List<Size>], constraints: [Constraint]) -> Bool {
+pub spec fn is_leader_index(led_by: [List<Size>], constraints: [Constraint]) -> Bool {
   every rule: Size {
     every id: Size {
       if rule < led_by.size {
