@@ -1,20 +1,41 @@
 // Explains an order that the raiser found: which rules it passed over, and why. It works from the
 // bottom up, so a rule that it delays is one that rises.
 
-import ./constraint { Constraint }
+part proofs/rises
+
+import ./constraint { Constraint, is_ascending, is_order, is_solution }
 import ./delays { Delay, find_positions }
 
 // Returns the delays, in the rules' current order.
 pub fn find_rises(order: [Size], constraints: [Constraint]) -> List<Delay> {
+  proved require is_solution(order, order.size, constraints)
+  proved require every constraint in constraints { constraint.fits(order.size) }
+  claim are_rises_of(result, order, constraints)
+
   positions = find_positions(order)
   turns = find_turns(positions)
+  proof turns_are_right(turns, positions, order)
   var rises =
     List.filled_by(order.size, rule => Delay { rule, position: positions[rule], held_by: [] })
   for id, constraint in constraints {
+    invariant rises.size == order.size
+    invariant every rule, rise in rises {
+      rise.rule == rule
+        and rise.position == positions[rule]
+        and lists_needs(rise, order, constraints, id)
+    }
+
     // Only its first leader can be needed, and only if no other is above its first follower.
     due_at = constraint.followers.map(rule => positions[rule]).min() else continue
+    prove constraint.followers.has(order[due_at]) and constraint.leaders.size > 0
     leader = constraint.leaders.min_by(rule => positions[rule]) else never
     is_alone = constraint.leaders.all(rule => rule == leader or positions[rule] >= due_at)
+    prove every at in 0..due_at { not constraint.followers.has(order[at]) }
+    prove positions[leader] < due_at
+    prove is_alone
+      == every at in 0..due_at { order[at] == leader or not constraint.leaders.has(order[at]) }
+    proof first_follower_decides(constraint, order, due_at, positions[leader])
+    prove every held in rises[leader].held_by { held < id }
     if is_alone and due_at <= turns[leader] { rises[leader].held_by.push(id) }
   }
 
@@ -22,10 +43,58 @@ pub fn find_rises(order: [Size], constraints: [Constraint]) -> List<Delay> {
   rises
 }
 
-// A rule's turn is the last position that went to it, or to a rule that used to precede it.
 fn find_turns(positions: [Size]) -> List<Size> {
+  claim is_running_max(result, positions) and result.size == positions.size
+
   var turns = List<Size>()
-  for position in positions { turns.push(max(position, turns.last() else position)) }
+  for rule, position in positions {
+    invariant turns.size == rule and is_running_max(turns, positions)
+
+    turns.push(max(position, turns.last() else position))
+  }
 
   turns
+}
+
+// The claims above are written in terms of these definitions, which are never compiled.
+
+// A rule's turn is the last position that went to it, or to a rule that used to precede it.
+pub spec fn last_turn_of(rule: Int, order: [Size]) -> Int {
+  order.find_last_where(placed => placed <= rule) else -1
+}
+
+// Some follower at or above this position has no leader above it but this rule.
+pub spec fn needs(constraint: Constraint, rule: Size, order: [Size], position: Int) -> Bool {
+  any at, placed in order {
+    at <= position and constraint.followers.has(placed) and every above in 0..at {
+      order[above] == rule or not constraint.leaders.has(order[above])
+    }
+  }
+}
+
+// It lists just those of the constraints before `end` that needed it higher at its turn.
+pub spec fn lists_needs(rise: Delay, order: [Size], constraints: [Constraint], end: Int) -> Bool {
+  is_ascending(rise.held_by) and every id: Size {
+    rise.held_by.has(id)
+      == (id < end
+        and id < constraints.size
+        and needs(constraints[id], rise.rule, order, last_turn_of(rise.rule, order)))
+  }
+}
+
+pub spec fn are_rises_of(rises: [Delay], order: [Size], constraints: [Constraint]) -> Bool {
+  (every rise in rises {
+    rise.position < last_turn_of(rise.rule, order)
+      and rise.position < order.size
+      and order[rise.position] == rise.rule
+      and lists_needs(rise, order, constraints, constraints.size)
+  })
+    and (every at, rise in rises {
+      every earlier in 0..at { rises[earlier].rule < rise.rule }
+    })
+    and every position, rule in order {
+      if position < last_turn_of(rule, order) {
+        any rise in rises { rise.rule == rule }
+      }
+    }
 }
