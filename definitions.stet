@@ -21,13 +21,13 @@ spec fn trial_of<Condition, Input, Outcome: Equal, E>(
   Trial { verdicts, fallback_is_right: fallback == example.approved }
 }
 
-// `matches` has an answer for this example and every rule.
+// `matches` has an answer for this input and every rule.
 spec fn can_try<Condition, Input, Outcome, E>(
-  example: Example<Input, Outcome>,
+  input: Input,
   rules: [Rule<Condition, Outcome>],
   matches: fn(Condition, Input) -> Bool fails E,
 ) -> Bool {
-  every rule in rules { not (matches(rule.condition, example.input) fails) }
+  every rule in rules { not (matches(rule.condition, input) fails) }
 }
 
 spec fn Trial.verdict(self, rule: Size) -> Verdict { @verdicts.get(rule) else :no_match }
@@ -81,6 +81,24 @@ spec fn is_preferred(
   }
 }
 
+// Where the two last differ, this order has the rule that was lower in the current one.
+spec fn is_preferred_from_bottom_to(order: [Size], other: [Size]) -> Bool {
+  order.size == other.size and every at, rule in order {
+    if every below in at + 1..order.size { order[below] == other[below] } { rule >= other[at] }
+  }
+}
+
+spec fn is_preferred_from_bottom(
+  order: [Size],
+  rule_count: Int,
+  trials: [Trial],
+  precedences: [Precedence],
+) -> Bool {
+  every other: List<Size> {
+    if works(other, rule_count, trials, precedences) { is_preferred_from_bottom_to(order, other) }
+  }
+}
+
 spec fn already_works(rule_count: Int, trials: [Trial], precedences: [Precedence]) -> Bool {
   any order: List<Size> {
     is_unchanged(order) and works(order, rule_count, trials, precedences)
@@ -114,14 +132,13 @@ spec fn put_back(order: [Size], position: Int) -> [Size] {
   order[..passer] + [order[position]] + order[passer..position] + order[position + 1..]
 }
 
-// It names just what would go wrong if it were undone, once each, and something would.
+// It names just what would go wrong in the order that undoes it, once each, and something would.
 spec fn is_explained(
   move: Move,
-  order: [Size],
+  undone: [Size],
   trials: [Trial],
   precedences: [Precedence],
 ) -> Bool {
-  undone = put_back(order, move.to)
   move.examples.size + move.precedences.size > 0
     and is_ascending(move.examples)
     and is_ascending(move.precedences)
@@ -139,8 +156,48 @@ spec fn are_moves_of(
   trials: [Trial],
   precedences: [Precedence],
 ) -> Bool {
-  lists_passed_rules(moves, order)
-    and every move in moves { is_explained(move, order, trials, precedences) }
+  lists_passed_rules(moves, order) and every move in moves {
+    is_explained(move, put_back(order, move.to), trials, precedences)
+  }
+}
+
+// Where the last rule that this one passed is, if it passed any.
+spec fn last_passed(order: [Size], position: Int) -> Size? {
+  if not 0 <= position < order.size { return none }
+  last = try order.find_last_where(other => other < order[position])
+  if last > position { last } else { none }
+}
+
+// There's one move for each rule that passed another and for no other, in the old list's order.
+spec fn lists_passing_rules(moves: [Move], order: [Size]) -> Bool {
+  (every move in moves {
+    last_passed(order, move.to) is not none and order[move.to] == move.from
+  })
+    and (every at, move in moves {
+      every earlier in 0..at { moves[earlier].from < move.from }
+    })
+    and every position, rule in order {
+      if last_passed(order, position) is not none {
+        any move in moves { move.from == rule }
+      }
+    }
+}
+
+// The order, with the rule at this position put back just behind the last rule that it passed.
+spec fn put_behind(order: [Size], position: Int) -> [Size] {
+  passed = last_passed(order, position) else return order
+  order[..position] + order[position + 1..passed + 1] + [order[position]] + order[passed + 1..]
+}
+
+spec fn are_raised_moves_of(
+  moves: [Move],
+  order: [Size],
+  trials: [Trial],
+  precedences: [Precedence],
+) -> Bool {
+  lists_passing_rules(moves, order) and every move in moves {
+    is_explained(move, put_behind(order, move.to), trials, precedences)
+  }
 }
 
 // Some order honors every precedence, and gets each example in the group right.
@@ -235,4 +292,88 @@ spec fn is_first_unknown(id: Size, rule_count: Int, precedences: [Precedence]) -
 spec fn is_circle(ids: [Size], rule_count: Int, precedences: [Precedence]) -> Bool {
   (every precedence in precedences { names_its_rules(precedence, rule_count) })
     and are_to_blame(ids, [], rule_count, [], precedences)
+}
+
+// Which rules match one past input.
+spec data Hits { by_rule: List<Bool> }
+
+spec fn hits_of<Condition, Input, Outcome, E>(
+  input: Input,
+  rules: [Rule<Condition, Outcome>],
+  matches: fn(Condition, Input) -> Bool fails E,
+) -> Hits {
+  Hits { by_rule: rules.map(rule => matches(rule.condition, input) returns true) }
+}
+
+spec fn Hits.has(self, rule: Int) -> Bool { @by_rule.get(rule) else false }
+
+// The first rules to match in the old list and in the new one are these two, and they differ in
+// their outcomes too.
+spec fn is_change<Condition, Outcome: Equal>(
+  hits: Hits,
+  old_rule: Int,
+  new_rule: Int,
+  order: [Size],
+  rules: [Rule<Condition, Outcome>],
+) -> Bool {
+  hits.by_rule.find_where(is_hit => is_hit) is some(first)
+    and order.find_where(rule => hits.has(rule)) is some(at)
+    and old_rule == first
+    and new_rule == order[at]
+    and old_rule != new_rule
+    and old_rule < rules.size
+    and new_rule < rules.size
+    and rules[old_rule].outcome != rules[new_rule].outcome
+}
+
+// Each past input that changes is listed once, in ascending order, and no other is.
+spec fn are_changes_of<Condition, Outcome: Equal>(
+  changes: [Change],
+  order: [Size],
+  rules: [Rule<Condition, Outcome>],
+  past_hits: [Hits],
+) -> Bool {
+  (every change in changes {
+    change.input < past_hits.size
+      and is_change(past_hits[change.input], change.old_rule, change.new_rule, order, rules)
+  })
+    and (every at, change in changes {
+      every earlier in 0..at { changes[earlier].input < change.input }
+    })
+    and every input, hits in past_hits {
+      every old_rule: Size {
+        every new_rule: Size {
+          if is_change(hits, old_rule, new_rule, order, rules) {
+            any change in changes { change.input == input }
+          }
+        }
+      }
+    }
+}
+
+// This is the whole answer of the way that it names.
+spec fn is_answer_of_its_way<Condition, Outcome: Equal>(
+  found: Ordering<Condition, Outcome>,
+  rules: [Rule<Condition, Outcome>],
+  trials: [Trial],
+  precedences: [Precedence],
+  past_hits: [Hits],
+) -> Bool {
+  works(found.order, rules.size, trials, precedences)
+    and are_changes_of(found.changes, found.order, rules, past_hits)
+    and match found.way {
+      :lowered => is_preferred(found.order, rules.size, trials, precedences)
+        and are_moves_of(found.moves, found.order, trials, precedences)
+      :raised => is_preferred_from_bottom(found.order, rules.size, trials, precedences)
+        and are_raised_moves_of(found.moves, found.order, trials, precedences)
+    }
+}
+
+spec fn is_gentler_than<Condition, Outcome>(
+  found: Ordering<Condition, Outcome>,
+  other: Ordering<Condition, Outcome>,
+) -> Bool {
+  if found.changes.size != other.changes.size { return found.changes.size < other.changes.size }
+  if found.moves.size != other.moves.size { return found.moves.size < other.moves.size }
+  found.way == :lowered
 }

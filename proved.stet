@@ -1,6 +1,6 @@
 // This file is only here for its proofs, and the package's users can't import it.
 
-import ./ruleorder { Answer, Example, Precedence, Rule, reorder }
+import ./ruleorder { Answer, Example, Precedence, Rule, Way, reorder }
 
 // The claims on `reorder` are proved for the match functions that it's given. This one can stand
 // for any other, since each condition is just a list of the inputs that it matches.
@@ -9,8 +9,10 @@ pub fn reorder_any_table(
   examples: [Example<Int, Int>],
   precedences: [Precedence],
   fallback: Int?,
+  way: Way,
+  past: [Int],
 ) -> Answer<List<Int>, Int> {
-  reorder(rules, examples, precedences, (inputs, input) => inputs.has(input), fallback)
+  reorder(rules, examples, precedences, (inputs, input) => inputs.has(input), fallback, way, past)
 }
 
 pub data Unreadable { input: Int }
@@ -21,9 +23,11 @@ pub fn reorder_any_failing_table(
   examples: [Example<Int, Int>],
   precedences: [Precedence],
   fallback: Int?,
+  way: Way,
+  past: [Int],
 ) -> Answer<(List<Int>, List<Int>), Int> {
   reorder(rules, examples, precedences, ((matched, unreadable), input) => {
     if unreadable.has(input) { fail Unreadable { input } }
     matched.has(input)
-  }, fallback)
+  }, fallback, way, past)
 }

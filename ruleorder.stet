@@ -8,14 +8,14 @@ pub module
 
 must not panic
 
-part definitions, proofs/ruleorder
+part definitions, proofs/ruleorder, proofs/raising, proofs/past
 
 import ./solver/constraint {
-  Constraint, has_no_repeat, is_ascending, is_order, passes_only_held_rules,
+  Constraint, has_no_repeat, is_ascending, is_order, is_solution, passes_only_held_rules,
 }
 import ./solver/delays { Delay, are_delays_of, find_positions, turn_of }
-import ./solver/raiser { raise }
-import ./solver/rises { find_rises }
+import ./solver/raiser { is_later_from, keeps_latest_lowest, raise }
+import ./solver/rises { are_rises_of, find_rises, last_turn_of, lists_needs, needs }
 import ./solver/solver
 
 // The first rule whose condition matches an input decides that input's outcome.
@@ -103,7 +103,10 @@ pub fn reorder<Condition: Copy, Input, Outcome: Copy + Equal, E>(
   past: [Input] = [],
 ) -> Answer<Condition, Outcome> fails PrecedenceError | E {
   spec trials = examples.map(example => trial_of(example, rules, matches, fallback))
-  spec can_match_fail = any example in examples { not can_try(example, rules, matches) }
+  spec past_hits = past.map(input => hits_of(input, rules, matches))
+  spec can_example_fail = any example in examples { not can_try(example.input, rules, matches) }
+  spec can_past_fail = any input in past { not can_try(input, rules, matches) }
+  spec can_match_fail = can_example_fail or can_past_fail
 
   // An order has each rule once, gets every example right and honors every precedence.
   claim if succeeds and result is :ordered(found) {
@@ -111,15 +114,36 @@ pub fn reorder<Condition: Copy, Input, Outcome: Copy + Equal, E>(
       and identical(found.rules, found.order.map(rule => rules[rule]))
   }
 
-  // Of all the orders that work, it's the one that keeps the earliest rules nearest the top.
-  claim if succeeds and result is :ordered(found) {
-    is_preferred(found.order, rules.size, trials, precedences)
+  // It's made in the way that was asked for.
+  claim if succeeds and result is :ordered(found) and way != :gentler {
+    (found.way == :raised) == (way == :raise)
   }
 
-  // Its moves are just the rules that were passed, each with all that called for it, and nothing
-  // else.
+  // Of all the orders that work, a lowered one keeps the earliest rules nearest the top. Its moves
+  // are just the rules that were passed, each with all that called for it, and nothing else.
+  claim if succeeds and result is :ordered(found) and found.way == :lowered {
+    is_preferred(found.order, rules.size, trials, precedences)
+      and are_moves_of(found.moves, found.order, trials, precedences)
+  }
+
+  // A raised one keeps the latest rules nearest the bottom, and its moves are those that passed.
+  claim if succeeds and result is :ordered(found) and found.way == :raised {
+    is_preferred_from_bottom(found.order, rules.size, trials, precedences)
+      and are_raised_moves_of(found.moves, found.order, trials, precedences)
+  }
+
+  // A past input is listed exactly when its outcome changes, with the rules that decide it.
   claim if succeeds and result is :ordered(found) {
-    are_moves_of(found.moves, found.order, trials, precedences)
+    are_changes_of(found.changes, found.order, rules, past_hits)
+  }
+
+  // The gentler way's answer is gentler than the other way's. Each way has only one answer.
+  claim if succeeds and result is :ordered(found) and way == :gentler {
+    any other: Ordering<Condition, Outcome> {
+      other.way != found.way
+        and is_answer_of_its_way(other, rules, trials, precedences, past_hits)
+        and is_gentler_than(found, other)
+    }
   }
 
   // An order that already works is left unchanged.
@@ -142,8 +166,7 @@ pub fn reorder<Condition: Copy, Input, Outcome: Copy + Equal, E>(
     are_to_blame(found.precedences, found.examples, rules.size, trials, precedences)
   }
 
-  // The precedences are refused if no order could honor them, and the right ones are named. The
-  // only other way to fail is for `matches` to.
+  // The precedences are refused if no order could honor them, and the right ones are named.
   spec is_refused = not can_honor(rules.size, precedences)
   claim if is_refused { fails PrecedenceError }
   claim if is_refused and fails PrecedenceError.unknown_rule(id) {
@@ -154,15 +177,23 @@ pub fn reorder<Condition: Copy, Input, Outcome: Copy + Equal, E>(
     is_circle(ids, rules.size, precedences)
   }
 
-  claim if fails { is_refused or can_match_fail }
+  // The only other way to fail is for `matches` to, and on a past input only if some order works.
+  claim if fails {
+    is_refused
+      or can_example_fail
+      or (can_past_fail and any order: List<Size> { works(order, rules.size, trials, precedences) })
+  }
+
   claim if not is_refused { never (fails PrecedenceError) }
 
   // A failure of `matches` is never taken for "no match". It only goes unnoticed in the examples
   // after one that no rule gets right, which aren't tried.
   claim if succeeds {
     tried = if trials.find_where(has_no_right_rule) is some(id) { id + 1 } else { examples.size }
-    every id in 0..tried { can_try(examples[id], rules, matches) }
+    every id in 0..tried { can_try(examples[id].input, rules, matches) }
   }
+
+  claim if succeeds and result is :ordered(_) { not can_past_fail }
 
   claim terminates
 
@@ -184,15 +215,23 @@ pub fn reorder<Condition: Copy, Input, Outcome: Copy + Equal, E>(
   constraints.append(fixed)
   match solver.solve(rules.size, constraints, examples.size) {
     :order(order, delays) => {
-      matched = past.map(input => rules_matching(input, rules, matches))
-      :ordered(match way {
-        :lower => ordering_for(:lowered, order, delays, rules, examples.size, matched)
-        :raise => raised_ordering(constraints, rules, examples.size, matched)
-        :gentler => gentler_of(
-          ordering_for(:lowered, order, delays, rules, examples.size, matched),
-          raised_ordering(constraints, rules, examples.size, matched),
-        )
-      })
+      proof order_carries_over(order, constraints, rules.size, trials, precedences)
+      matched = match_past(past, rules, matches)
+      lowered = ordering_for(:lowered, order, delays, rules, examples.size, matched)
+      proof moves_carry_over(lowered.moves, delays, lowered.order, constraints, trials, precedences)
+      proof changes_carry_over(lowered.changes, lowered.order, rules, matched, past_hits)
+      if way == :lower { return :ordered(lowered) }
+
+      raised_order = raise(rules.size, constraints)
+      rises = find_rises(raised_order, constraints)
+      raised = ordering_for(:raised, raised_order, rises, rules, examples.size, matched)
+      proof raising_carries_over(raised.order, constraints, rules.size, trials, precedences)
+      proof rises_carry_over(raised.moves, rises, raised.order, constraints, trials, precedences)
+      proof changes_carry_over(raised.changes, raised.order, rules, matched, past_hits)
+      prove is_answer_of_its_way(lowered, rules, trials, precedences, past_hits)
+      prove is_answer_of_its_way(raised, rules, trials, precedences, past_hits)
+      should_raise = way == :raise or disturbance(raised) < disturbance(lowered)
+      :ordered(if should_raise { raised } else { lowered })
     }
     :conflict(ids) => {
       group = examples_among(ids, examples.size)
@@ -237,7 +276,7 @@ fn constraint_for<Condition, Input, Outcome: Equal, E>(
   spec trial = trial_of(example, rules, matches, fallback)
 
   claim if succeeds and result is some(constraint) { constraint.fits(rules.size) }
-  claim succeeds == can_try(example, rules, matches)
+  claim succeeds == can_try(example.input, rules, matches)
   claim if succeeds { (result is none) == has_no_right_rule(trial) }
   claim if succeeds {
     if result is some(constraint) { stands_for(constraint, trial) } else { is_hopeless(trial) }
@@ -263,36 +302,59 @@ fn constraint_for<Condition, Input, Outcome: Equal, E>(
   }
 }
 
+// For each past input, the rules that match it, in ascending order.
+fn match_past<Condition, Input, Outcome, E>(
+  past: [Input],
+  rules: [Rule<Condition, Outcome>],
+  matches: fn(Condition, Input) -> Bool fails E,
+) -> List<List<Size>> fails E {
+  spec past_hits = past.map(input => hits_of(input, rules, matches))
+
+  claim if succeeds {
+    result.all(matching => matching.all(rule => rule < rules.size))
+  }
+
+  claim succeeds == every input in past { can_try(input, rules, matches) }
+  claim if succeeds { lists_past_hits(result, past_hits) }
+
+  var matched = List<List<Size>>()
+  for id, input in past {
+    invariant matched.all(matching => matching.all(rule => rule < rules.size))
+    invariant matched.size == id
+      and every done in 0..id { lists_hits(matched[done], past_hits[done]) }
+
+    matched.push(rules_matching(input, rules, matches))
+  }
+
+  matched
+}
+
 fn rules_matching<Condition, Input, Outcome, E>(
   input: Input,
   rules: [Rule<Condition, Outcome>],
   matches: fn(Condition, Input) -> Bool fails E,
 ) -> List<Size> fails E {
+  spec hits = hits_of(input, rules, matches)
+
+  claim if succeeds { result.all(rule => rule < rules.size) }
+  claim succeeds == can_try(input, rules, matches)
+  claim if succeeds { lists_hits(result, hits) }
+
   var matching = List<Size>()
   for at, rule in rules {
+    invariant matching.all(each => each < at)
+    invariant is_ascending(matching)
+    invariant every each: Size { matching.has(each) == (each < at and hits.has(each)) }
+
     if matches(rule.condition, input) { matching.push(at) }
   }
 
   matching
 }
 
-fn gentler_of<Condition, Outcome>(
-  take lowered: Ordering<Condition, Outcome>,
-  take raised: Ordering<Condition, Outcome>,
-) -> Ordering<Condition, Outcome> {
-  is_raising_gentler =
-    (raised.changes.size, raised.moves.size) < (lowered.changes.size, lowered.moves.size)
-  if is_raising_gentler { raised } else { lowered }
-}
-
-fn raised_ordering<Condition: Copy, Outcome: Copy + Equal>(
-  constraints: [Constraint],
-  rules: [Rule<Condition, Outcome>],
-  example_count: Size,
-  matched: [List<Size>],
-) -> Ordering<Condition, Outcome> {
-  order = raise(rules.size, constraints)
-  ordering_for(:raised, order, find_rises(order, constraints), rules, example_count, matched)
+// The gentler order is the one for which this is less.
+fn disturbance<Condition, Outcome>(found: Ordering<Condition, Outcome>) -> (Size, Size) {
+  (found.changes.size, found.moves.size)
 }
 
 fn ordering_for<Condition: Copy, Outcome: Copy + Equal>(
@@ -303,24 +365,42 @@ fn ordering_for<Condition: Copy, Outcome: Copy + Equal>(
   example_count: Size,
   matched: [List<Size>],
 ) -> Ordering<Condition, Outcome> {
+  proved require is_order(order, rules.size)
+
+  // Claims can't prove the guards of generic code for a user's types, but a plain `require` can.
+  require order.size == rules.size and order.all(rule => rule < rules.size)
+  require matched.all(matching => matching.all(rule => rule < rules.size))
+  claim result.way == way and result.order == old order
+  claim identical(result.rules, result.order.map(rule => rules[rule]))
+  claim result.moves.size == delays.size
+    and every at, move in result.moves { is_move_for(move, delays[at], example_count) }
+  claim lists_changes(result.changes, result.order, rules, matched, matched.size)
+
   moves = delays.map(delay => move_for(delay, example_count))
   changes = find_changes(order, rules, matched)
   Ordering { rules: order.map(rule => rules[rule]), order, moves, changes, way }
 }
 
-// `matched` has the rules that match each past input, in ascending order.
 fn find_changes<Condition, Outcome: Equal>(
   order: [Size],
   rules: [Rule<Condition, Outcome>],
   matched: [List<Size>],
 ) -> List<Change> {
+  proved require is_order(order, rules.size)
+  require order.size == rules.size and order.all(rule => rule < rules.size)
+  require matched.all(matching => matching.all(rule => rule < rules.size))
+  claim lists_changes(result, order, rules, matched, matched.size)
+
   if matched.is_empty() { return [] }
 
   positions = find_positions(order)
   var changes = List<Change>()
   for input, matching in matched {
+    invariant lists_changes(changes, order, rules, matched, input)
+
     old_rule = matching.first() else continue
     new_rule = matching.min_by(rule => positions[rule]) else never
+    prove order.find_where(rule => matching.has(rule)) == positions[new_rule]
 
     // An outcome such as NaN differs from itself, so the rules have to be compared too.
     if new_rule != old_rule and rules[new_rule].outcome != rules[old_rule].outcome {

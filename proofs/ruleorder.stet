@@ -333,7 +333,9 @@ proof fn moves_carry_over(
   claim are_moves_of(moves, order, trials, precedences)
   claim if is_unchanged(order) { moves.size == 0 }
 
-  prove every at, move in moves { is_explained(move, order, trials, precedences) } by {
+  prove every at, move in moves {
+    is_explained(move, put_back(order, move.to), trials, precedences)
+  } by {
     holds_carry_over(move, delays[at], order, constraints, Size(trials.size))
     holds_explain(move, order, constraints, trials, precedences)
   }
@@ -353,7 +355,7 @@ proof fn holds_explain(
   require every constraint in constraints { constraint.is_met_by(order) }
   require first_passer(order, move.to) is not none, order[move.to] == move.from
   require names_its_holds(move, order, constraints, trials.size)
-  claim is_explained(move, order, trials, precedences)
+  claim is_explained(move, put_back(order, move.to), trials, precedences)
 
   undone = put_back(order, move.to)
   each_constraint_decides(undone, constraints, order.size, trials, precedences)

@@ -23,6 +23,7 @@ type Raiser {
 pub fn raise(rule_count: Size, constraints: [Constraint]) -> List<Size> {
   proved require every constraint in constraints { constraint.fits(rule_count) }
   proved require any order: List<Size> { is_solution(order, rule_count, constraints) }
+  claim result.size == rule_count and result.all(rule => rule < rule_count)
   claim is_solution(result, rule_count, constraints)
   claim keeps_latest_lowest(result, constraints)
 

@@ -14,7 +14,10 @@ pub type Solution = order(List<Size>, List<Delay>) | conflict(List<Size>)
 pub fn solve(rule_count: Size, constraints: [Constraint], example_count: Size = 0) -> Solution {
   // A `proved require` here would have to be proved again by each program that calls `reorder`.
   require constraints.all(constraint => constraint.fits(rule_count))
-  claim if result is :order(order, _) { order.all(rule => rule < rule_count) }
+  claim if result is :order(order, _) {
+    order.size == rule_count and order.all(rule => rule < rule_count)
+  }
+
   claim result.is_right(rule_count, constraints, example_count)
 
   placer = Placer.new(rule_count, constraints)

@@ -34,6 +34,15 @@ fn main() {
     path.starts_with(prefix)
   })
 
+  past: List<Text> = ["/admin/help/contact", "/blog"]
+  gentler = reorder(rules, examples, [], (prefix, path) => {
+    if prefix.is_empty() { fail EmptyPrefix {} }
+    Log.line("trying a rule again")
+    path.starts_with(prefix)
+  }, way: :gentler, past: past)
+
+  if not (gentler is :ordered(chosen) and chosen.changes.size == 1) { panic("expected a change") }
+
   if answer is :ordered(found) { Console.print("{found.order} after {tried.size} calls") }
 }
 STET

@@ -1,0 +1,94 @@
+// Why the changes that are found from lists of matching rules are the real ones. None of this is
+// compiled.
+
+part of ruleorder
+
+spec fn lists_hits(matching: [Size], hits: Hits) -> Bool {
+  is_ascending(matching) and every rule: Size { matching.has(rule) == hits.has(rule) }
+}
+
+spec fn lists_past_hits(matched: [List<Size>], past_hits: [Hits]) -> Bool {
+  matched.size == past_hits.size and every id, hits in past_hits { lists_hits(matched[id], hits) }
+}
+
+spec fn new_rule_for(matching: [Size], order: [Size]) -> Size? {
+  order[try order.find_where(rule => matching.has(rule))]
+}
+
+spec fn is_changed<Condition, Outcome: Equal>(
+  matching: [Size],
+  order: [Size],
+  rules: [Rule<Condition, Outcome>],
+) -> Bool {
+  matching.size > 0
+    and new_rule_for(matching, order) is some(new_rule)
+    and new_rule != matching[0]
+    and new_rule < rules.size
+    and matching[0] < rules.size
+    and rules[new_rule].outcome != rules[matching[0]].outcome
+}
+
+// These are just the changes among the past inputs before `end`.
+spec fn lists_changes<Condition, Outcome: Equal>(
+  changes: [Change],
+  order: [Size],
+  rules: [Rule<Condition, Outcome>],
+  matched: [List<Size>],
+  end: Int,
+) -> Bool {
+  (every change in changes {
+    change.input < end
+      and change.input < matched.size
+      and is_changed(matched[change.input], order, rules)
+      and change.old_rule == matched[change.input][0]
+      and new_rule_for(matched[change.input], order) == change.new_rule
+  })
+    and (every at, change in changes {
+      every earlier in 0..at { changes[earlier].input < change.input }
+    })
+    and every input, matching in matched {
+      if input < end and is_changed(matching, order, rules) {
+        any change in changes { change.input == input }
+      }
+    }
+}
+
+proof fn changes_carry_over<Condition, Outcome: Equal>(
+  changes: [Change],
+  order: [Size],
+  rules: [Rule<Condition, Outcome>],
+  matched: [List<Size>],
+  past_hits: [Hits],
+) {
+  require lists_past_hits(matched, past_hits),
+    lists_changes(changes, order, rules, matched, matched.size)
+  require every hits in past_hits { hits.by_rule.size <= 1 << 48 }
+  claim are_changes_of(changes, order, rules, past_hits)
+
+  prove every input, hits in past_hits {
+    every old_rule: Size {
+      every new_rule: Size {
+        is_change(hits, old_rule, new_rule, order, rules)
+          == (is_changed(matched[input], order, rules)
+            and old_rule == matched[input][0]
+            and new_rule_for(matched[input], order) == new_rule)
+      }
+    }
+  } by {
+    hits_decide(matched[input], hits, order)
+  }
+}
+
+proof fn hits_decide(matching: [Size], hits: Hits, order: [Size]) {
+  require lists_hits(matching, hits), hits.by_rule.size <= 1 << 48
+  claim if hits.by_rule.find_where(is_hit => is_hit) is some(first) {
+    matching.size > 0 and matching[0] == first
+  } else {
+    matching.size == 0
+  }
+
+  claim order.find_where(rule => hits.has(rule)) == order.find_where(rule => matching.has(rule))
+
+  if matching.size > 0 { prove matching.has(matching[0]) }
+  if hits.by_rule.find_where(is_hit => is_hit) is some(first) { prove matching.has(Size(first)) }
+}
