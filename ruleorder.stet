@@ -318,13 +318,7 @@ fn match_past<Condition, Input, Outcome, E>(
   claim if succeeds { lists_past_hits(result, past_hits) }
 
   var matched = List<List<Size>>()
-  for id, input in past {
-    invariant matched.all(matching => matching.all(rule => rule < rules.size))
-    invariant matched.size == id
-      and every done in 0..id { lists_hits(matched[done], past_hits[done]) }
-
-    matched.push(rules_matching(input, rules, matches))
-  }
+  for input in past { matched.push(rules_matching(input, rules, matches)) }
 
   matched
 }
@@ -342,10 +336,6 @@ fn rules_matching<Condition, Input, Outcome, E>(
 
   var matching = List<Size>()
   for at, rule in rules {
-    invariant matching.all(each => each < at)
-    invariant is_ascending(matching)
-    invariant every each: Size { matching.has(each) == (each < at and hits.has(each)) }
-
     if matches(rule.condition, input) { matching.push(at) }
   }
 
@@ -400,7 +390,6 @@ fn find_changes<Condition, Outcome: Equal>(
 
     old_rule = matching.first() else continue
     new_rule = matching.min_by(rule => positions[rule]) else never
-    prove order.find_where(rule => matching.has(rule)) == positions[new_rule]
 
     // An outcome such as NaN differs from itself, so the rules have to be compared too.
     if new_rule != old_rule and rules[new_rule].outcome != rules[old_rule].outcome {

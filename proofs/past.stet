@@ -74,21 +74,5 @@ proof fn changes_carry_over<Condition, Outcome: Equal>(
             and new_rule_for(matched[input], order) == new_rule)
       }
     }
-  } by {
-    hits_decide(matched[input], hits, order)
   }
-}
-
-proof fn hits_decide(matching: [Size], hits: Hits, order: [Size]) {
-  require lists_hits(matching, hits), hits.by_rule.size <= 1 << 48
-  claim if hits.by_rule.find_where(is_hit => is_hit) is some(first) {
-    matching.size > 0 and matching[0] == first
-  } else {
-    matching.size == 0
-  }
-
-  claim order.find_where(rule => hits.has(rule)) == order.find_where(rule => matching.has(rule))
-
-  if matching.size > 0 { prove matching.has(matching[0]) }
-  if hits.by_rule.find_where(is_hit => is_hit) is some(first) { prove matching.has(Size(first)) }
 }

@@ -17,12 +17,6 @@ proof fn raising_carries_over(
   claim if already_works(rule_count, trials, precedences) { is_unchanged(order) }
 
   each_constraint_decides(order, constraints, rule_count, trials, precedences)
-  prove every other: List<Size> {
-    if works(other, rule_count, trials, precedences) { is_preferred_from_bottom_to(order, other) }
-  } by {
-    each_constraint_decides(other, constraints, rule_count, trials, precedences)
-    prove is_solution(other, rule_count, constraints)
-  }
 
   prove every other: List<Size> {
     if is_unchanged(other) and works(other, rule_count, trials, precedences) { is_unchanged(order) }
@@ -110,7 +104,6 @@ proof fn rises_carry_over(
     passed_took_its_turn(order, position)
   }
 
-  prove lists_passing_rules(moves, order)
   prove every at, move in moves {
     is_explained(move, put_behind(order, move.to), trials, precedences)
   } by {
@@ -137,8 +130,6 @@ proof fn needs_explain(
   undone = put_behind(order, move.to)
   turn = last_turn_of(move.from, order)
   passed_took_its_turn(order, move.to)
-  prove is_sunk(undone, order, move.to, turn)
-  sunk_is_order(undone, order, move.to, turn)
   each_constraint_decides(undone, constraints, order.size, trials, precedences)
 
   // Undoing the move breaks just the constraints that needed its rule.
@@ -149,8 +140,7 @@ proof fn needs_explain(
   }
 
   // And it breaks one, or that order would be closer from the bottom up.
-  prove not is_later_from(0, order, undone) by { prove undone[turn] > order[turn] }
-  prove not is_solution(undone, order.size, constraints)
+  prove not is_later_from(0, order, undone)
   if constraints.find_where(constraint => not constraint.is_met_by(undone)) is some(id) {
     prove if id < trials.size {
       move.examples.has(id)
@@ -171,11 +161,6 @@ spec fn is_sunk(sunk: [Size], order: [Size], from: Int, to: Int) -> Bool {
     and every at, rule in order {
       at == from or rule == sunk[if from < at <= to { at - 1 } else { at }]
     }
-}
-
-proof fn sunk_is_order(sunk: [Size], order: [Size], from: Int, to: Int) {
-  require is_sunk(sunk, order, from, to), is_order(order, order.size)
-  claim is_order(sunk, order.size)
 }
 
 proof fn sinking_breaks_what_needs_it(

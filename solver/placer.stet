@@ -86,15 +86,9 @@ pub fn Placer.shut_gate(edit self, id: Size) {
   position = @order.find_last_where(placed => placed == rule) else never
   taken = @order.split_off(position)
   proof start_is_right((old self).order, @order, taken, @constraints)
-  prove @has_taken_back(taken)
   @reopen_those_met_by(taken)
-  prove not @order.has(rule)
-  prove @constraints[id].is_met_by(@order)
   @reopen(id)
-  prove @has_taken_back(taken)
-  prove @has_placed_a_leader_where_met()
   @ready = without_holds_among(taken, @holds)
-  prove @has_right_ready_rules()
   @place_ready_rules()
 }
 

@@ -32,17 +32,15 @@ pub fn raise(rule_count: Size, constraints: [Constraint]) -> List<Size> {
   var unsettled = List.filled_by(rule_count, rule => Size(rule))
   var order = List.filled(rule_count, Size(0))
   for position in reverse 0..rule_count {
-    invariant raiser.is_valid() and identical(raiser.constraints, constraints)
-    invariant raiser.is_settled.size == rule_count and order.size == rule_count
     invariant unsettled.size == position and lists_unsettled(unsettled, raiser.is_settled)
+
+    // From here down, the order is final, and no solution ends in later rules.
     invariant is_settled_from(position, order, raiser.is_settled, constraints)
 
     spec was_settled = raiser.is_settled
     spec before = order
-    spec candidates = unsettled
     at = raiser.settle_latest(unsettled)
     order[position] = unsettled.remove(at)
-    proof still_lists_unsettled(candidates, at, was_settled)
     proof settling_extends(position, before, order[position], was_settled, constraints)
   }
 
@@ -58,12 +56,9 @@ fn Raiser.new(rule_count: Size, constraints: [Constraint], gated: [Constraint]) 
   claim result.is_settled.size == rule_count
     and every is_settled in result.is_settled { not is_settled }
 
-  proof gates_fit(gated, constraints, rule_count)
   var placer = Placer.new(rule_count, gated)
   for gate in constraints.size..gated.size {
     invariant placer.is_valid() and placer.is_at_rest()
-    invariant placer.rule_count == rule_count and identical(placer.constraints, gated)
-    invariant every id in 0..gated.size { placer.is_waived(id) == (constraints.size <= id < gate) }
 
     placer.waive(gate)
   }
@@ -123,7 +118,6 @@ fn Raiser.has_known_dependent(edit self, rule: Size) -> Bool {
   claim if result { is_needed(rule, @constraints, @is_settled) }
 
   while @dependents[rule].last() is some(dependent) {
-    invariant @knows_dependents()
     decreases @dependents[rule].size
 
     if not @is_settled[dependent] { return true }
@@ -150,7 +144,6 @@ fn Raiser.try_to_settle(edit self, rule: Size) -> Bool {
   proof order_is_start(old self)
   gate = Size(@constraints.size + rule)
   @placer.shut_gate(gate)
-  prove admits(@placer, @constraints, @is_settled.with_item_at(rule, true))
   @dependents[rule] = @stranded_by(rule)
   proof has_all_free_rules(@placer, rule, @constraints, @is_settled)
   proof stranded_are_dependents(@placer.order, rule, @dependents[rule], @constraints, @is_settled)
@@ -162,7 +155,6 @@ fn Raiser.try_to_settle(edit self, rule: Size) -> Bool {
   }
 
   proof places_the_rest(@placer, rule, start, start.size, @constraints, @is_settled)
-  proof dependents_stay(@dependents, rule, @constraints, @is_settled)
   @is_settled[rule] = true
   proof places_no_settled(@placer, @constraints, @is_settled)
   true
@@ -188,17 +180,12 @@ fn Raiser.stranded_by(self, rule: Size) -> List<Size> {
       }
     }
 
-    prove @led_by[rule].has(id)
     if @constraints[id].leaders.any(other => other != rule and @placer.has_placed(other)) {
       continue
     }
 
     spec was_empty = found.size == 0
     for at, follower in @constraints[id].followers {
-      invariant every each in found {
-        is_stranded(each, rule, @placer.order, @constraints, @is_settled)
-      }
-
       invariant if found.size == 0 {
         was_empty and every earlier in 0..at { @is_settled[@constraints[id].followers[earlier]] }
       }

@@ -18,7 +18,6 @@ pub fn find_rises(order: [Size], constraints: [Constraint]) -> List<Delay> {
   var rises =
     List.filled_by(order.size, rule => Delay { rule, position: positions[rule], held_by: [] })
   for id, constraint in constraints {
-    invariant rises.size == order.size
     invariant every rule, rise in rises {
       rise.rule == rule
         and rise.position == positions[rule]
@@ -30,8 +29,6 @@ pub fn find_rises(order: [Size], constraints: [Constraint]) -> List<Delay> {
     prove constraint.followers.has(order[due_at]) and constraint.leaders.size > 0
     leader = constraint.leaders.min_by(rule => positions[rule]) else never
     is_alone = constraint.leaders.all(rule => rule == leader or positions[rule] >= due_at)
-    prove every at in 0..due_at { not constraint.followers.has(order[at]) }
-    prove positions[leader] < due_at
     prove is_alone
       == every at in 0..due_at { order[at] == leader or not constraint.leaders.has(order[at]) }
     proof first_follower_decides(constraint, order, due_at, positions[leader])
@@ -47,11 +44,7 @@ fn find_turns(positions: [Size]) -> List<Size> {
   claim is_running_max(result, positions) and result.size == positions.size
 
   var turns = List<Size>()
-  for rule, position in positions {
-    invariant turns.size == rule and is_running_max(turns, positions)
-
-    turns.push(max(position, turns.last() else position))
-  }
+  for position in positions { turns.push(max(position, turns.last() else position)) }
 
   turns
 }

@@ -59,16 +59,7 @@ pub proof fn has_placed_start_of(placer: Placer, order: [Size], end: Int) {
   require placer.allows(order), 0 <= end <= order.size
   claim every at in 0..end { placer.order.has(order[at]) }
 
-  if end > 0 {
-    has_placed_start_of(placer, order, end - 1)
-    next_rule_is_free(placer, order, end - 1)
-  }
-}
-
-proof fn next_rule_is_free(placer: Placer, order: [Size], next: Int) {
-  require placer.is_valid(), placer.allows(order), 0 <= next < order.size
-  require order[next] < placer.rule_count, every at in 0..next { placer.order.has(order[at]) }
-  claim placer.holds[order[next]] == 0
+  if end > 0 { has_placed_start_of(placer, order, end - 1) }
 }
 
 proof fn earlier_rules_are_held(placer: Placer, first_ready: Size) {
@@ -183,7 +174,6 @@ proof fn holds_are_few(rule: Size, constraints: [Constraint], states: [State], e
 
   if 0 < end <= constraints.size {
     holds_are_few(rule, constraints, states, end - 1)
-    followers_ascend(constraints[end - 1])
     prove constraints[end - 1].followers.count_of(rule) <= 1
   }
 }

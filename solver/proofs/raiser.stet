@@ -208,22 +208,10 @@ spec fn is_led_from(position: Int, order: [Size], constraints: [Constraint]) -> 
   }
 }
 
-proof fn gates_fit(gated: [Constraint], constraints: [Constraint], rule_count: Size) {
-  require is_gated(gated, constraints, rule_count),
-    every constraint in constraints { constraint.fits(rule_count) }
-  claim every constraint in gated { constraint.fits(rule_count) }
-}
-
 proof fn order_is_start(raiser: Raiser) {
   require raiser.is_valid()
   claim is_start(raiser.placer.order, raiser.constraints, raiser.is_settled)
   claim raiser.placer.order.all_distinct(rule => Int(rule))
-
-  prove every id, constraint in raiser.constraints {
-    constraint.is_met_by(raiser.placer.order)
-  } by {
-    prove identical(constraint, raiser.placer.constraints[id]) and not raiser.placer.is_waived(id)
-  }
 }
 
 proof fn start_has_leaders(
@@ -257,20 +245,12 @@ proof fn places_start(
   require admits(placer, constraints, is_settled), is_start(start, constraints, is_settled)
   claim every rule in start { placer.order.has(rule) }
 
-  prove placer.allows(start)
-
   has_placed_start_of(placer, start, start.size)
 }
 
 proof fn places_no_settled(placer: Placer, constraints: [Constraint], is_settled: [Bool]) {
   require admits(placer, constraints, is_settled)
   claim every rule in placer.order { is_unsettled(rule, is_settled) }
-
-  prove every rule in placer.order { is_unsettled(rule, is_settled) } by {
-    gate = constraints.size + rule
-    prove placer.constraints[gate].followers.has(rule)
-    prove placer.is_waived(gate) or placer.constraints[gate].is_met_by(placer.order)
-  }
 }
 
 proof fn has_all_free_rules(
@@ -291,7 +271,6 @@ proof fn has_all_free_rules(
   } by {
     end = start.find_where(each => each == rule) else start.size
     places_start(placer, start[..end], constraints, is_settled.with_item_at(rule, true))
-    prove every at in 0..end { placer.order.has(start[..end][at]) }
   }
 }
 
@@ -306,13 +285,6 @@ proof fn stranded_are_dependents(
   require lists_stranded(found, rule, placed, constraints, is_settled)
   claim all_depend_on(rule, found, constraints, is_settled)
   claim if found.size > 0 { is_needed(rule, constraints, is_settled) }
-
-  prove all_depend_on(rule, found, constraints, is_settled)
-
-  if found.size > 0 {
-    prove is_unsettled(found[0], is_settled)
-      and must_precede(rule, found[0], constraints, is_settled)
-  }
 }
 
 // If the rule strands nobody, each of the others is freed by those that used to be above it.
@@ -336,36 +308,7 @@ proof fn places_the_rest(
     places_the_rest(placer, rule, start, end - 1, constraints, is_settled)
     next = start[end - 1]
     left_out_means_held(placer, next)
-    prove every constraint in constraints {
-      if constraint.followers.has(next) {
-        any leader in constraint.leaders { placer.order.has(leader) }
-      }
-    }
   }
-}
-
-proof fn dependents_stay(
-  dependents: [List<Size>],
-  rule: Size,
-  constraints: [Constraint],
-  is_settled: [Bool],
-) {
-  require rule < is_settled.size, are_dependents(dependents, constraints, is_settled)
-  claim are_dependents(dependents, constraints, is_settled.with_item_at(rule, true))
-
-  prove every start: List<Size> {
-    if is_start(start, constraints, is_settled.with_item_at(rule, true)) {
-      is_start(start, constraints, is_settled)
-    }
-  }
-}
-
-proof fn still_lists_unsettled(rules: [Size], at: Int, is_settled: [Bool]) {
-  require lists_unsettled(rules, is_settled), 0 <= at < rules.size
-  claim is_unsettled(rules[at], is_settled)
-  claim lists_unsettled(rules.without(at), is_settled.with_item_at(rules[at], true))
-
-  prove rules.has(rules[at])
 }
 
 proof fn settling_extends(
@@ -393,15 +336,10 @@ proof fn settling_extends(
   )
 
   longer = order.with_item_at(position, rule)
-  prove longer[position] == rule
-  prove has_settled_from(position, longer, is_settled.with_item_at(rule, true))
-  prove is_led_from(position, longer, constraints)
   prove every other: List<Size> {
     if is_solution(other, order.size, constraints) { is_later_from(position, longer, other) }
   } by {
-    prove is_later_from(position + 1, longer, other)
     if every below in position + 1..order.size { order[below] == other[below] } {
-      prove has_settled_from(position + 1, other, is_settled)
       solution_has_no_needed_rule(other, position, is_settled, constraints)
     }
   }
@@ -421,7 +359,6 @@ proof fn solution_has_no_needed_rule(
   has_no_repeat(order, order.size)
   start = order[..position + 1]
   prove is_start(start, constraints, is_settled)
-  last_is_not_needed(start, constraints, is_settled)
 }
 
 proof fn all_settled_is_right(order: [Size], is_settled: [Bool], constraints: [Constraint]) {
@@ -429,7 +366,4 @@ proof fn all_settled_is_right(order: [Size], is_settled: [Bool], constraints: [C
     lists_unsettled([], is_settled),
     order.size <= 1 << 48
   claim is_solution(order, order.size, constraints)
-
-  prove every rule in 0..order.size { not is_unsettled(Size(rule), is_settled) }
-  prove is_order(order, order.size)
 }
