@@ -4,7 +4,8 @@ part of ruleorder
 
 type Verdict = no_match | right | wrong
 
-// How each rule would judge one example, and whether the fallback is its approved outcome.
+// How each rule would judge one example in the new list, and whether the fallback is its approved
+// outcome.
 spec data Trial { verdicts: List<Verdict>, fallback_is_right: Bool }
 
 spec fn trial_of<Condition, Input, Outcome: Equal, E>(
@@ -14,6 +15,7 @@ spec fn trial_of<Condition, Input, Outcome: Equal, E>(
   fallback: Outcome?,
 ) -> Trial {
   verdicts = rules.map(rule => {
+    if rule.is_retired { return Verdict.no_match }
     if not (matches(rule.condition, example.input) returns true) { return Verdict.no_match }
     if rule.outcome == example.approved { Verdict.right } else { Verdict.wrong }
   })

@@ -19,7 +19,13 @@ import ./solver/rises { are_rises_of, find_rises, last_turn_of, lists_needs, nee
 import ./solver/solver
 
 // The first rule whose condition matches an input decides that input's outcome.
-pub data Rule<Condition, Outcome> { condition: Condition, outcome: Outcome }
+pub data Rule<Condition, Outcome> {
+  condition: Condition,
+  outcome: Outcome,
+  // A retired rule was in force in the old list. It stays in the new one, but matches nothing
+  // there.
+  is_retired: Bool = false,
+}
 
 pub data Example<Input, Outcome> { input: Input, approved: Outcome }
 
@@ -91,8 +97,9 @@ PrecedenceError is Shown {
 // Returns an order that gets every example right and honors every precedence, or a contradiction.
 //
 // `matches` is called at most once for each rule and example, and once for each rule and past
-// input. `fallback` is the outcome of an input that no rule matches, if your list has one. The
-// `past` inputs put no demand on the order, which only lists those that it changes.
+// input, whether or not the rule is retired. `fallback` is the outcome of an input that no rule
+// matches, if your list has one. The `past` inputs put no demand on the order, which only lists
+// those that it changes.
 pub fn reorder<Condition: Copy, Input, Outcome: Copy + Equal, E>(
   rules: [Rule<Condition, Outcome>],
   examples: [Example<Input, Outcome>],
@@ -288,7 +295,8 @@ fn constraint_for<Condition, Input, Outcome: Equal, E>(
     invariant lists_verdicts(leaders, :right, trial, at)
       and lists_verdicts(followers, :wrong, trial, at)
 
-    if not matches(rule.condition, example.input) { continue }
+    // A retired rule is tried too, since a failure on it has to fail the call.
+    if not matches(rule.condition, example.input) or rule.is_retired { continue }
     if rule.outcome == example.approved { leaders.push(at) } else { followers.push(at) }
   }
 
@@ -302,7 +310,7 @@ fn constraint_for<Condition, Input, Outcome: Equal, E>(
   }
 }
 
-// For each past input, the rules that match it, in ascending order.
+// For each past input, the rules that match it, retired or not, in ascending order.
 fn match_past<Condition, Input, Outcome, E>(
   past: [Input],
   rules: [Rule<Condition, Outcome>],
@@ -389,7 +397,10 @@ fn find_changes<Condition, Outcome: Equal>(
     invariant lists_changes(changes, order, rules, matched, input)
 
     old_rule = matching.first() else continue
-    new_rule = matching.min_by(rule => positions[rule]) else never
+
+    // This only finds a retired rule if there's no other.
+    new_rule = matching.min_by(rule => (rules[rule].is_retired, positions[rule])) else never
+    if rules[new_rule].is_retired { continue }
 
     // An outcome such as NaN differs from itself, so the rules have to be compared too.
     if new_rule != old_rule and rules[new_rule].outcome != rules[old_rule].outcome {

@@ -33,9 +33,13 @@ fn all_orders(rule_count: Size) -> List<List<Size>> {
   orders
 }
 
+fn World.now_matches(self, rule: Size, input: [Size]) -> Bool {
+  input.has(rule) and not @rules[rule].is_retired
+}
+
 fn World.gets_right(self, order: [Size], example: Example<List<Size>, Int>) -> Bool {
   for rule in order {
-    if example.input.has(rule) { return @rules[rule].outcome == example.approved }
+    if @now_matches(rule, example.input) { return @rules[rule].outcome == example.approved }
   }
 
   @fallback == example.approved
@@ -63,11 +67,13 @@ fn World.place_above(self, bottom: [Size], take unplaced: List<Size>) -> List<Si
   while not unplaced.is_empty() {
     next = unplaced.remove(try unplaced.find_where(rule => {
       waiting.all(precedence => precedence.later != rule)
-        and remaining.all(each => not each.input.has(rule) or each.approved == @rules[rule].outcome)
+        and remaining.all(
+          each => not @now_matches(rule, each.input) or each.approved == @rules[rule].outcome
+        )
     }))
 
     order.push(next)
-    remaining.retain(example => not example.input.has(next))
+    remaining.retain(example => not @now_matches(next, example.input))
     waiting.retain(precedence => precedence.earlier != next)
   }
 
@@ -196,12 +202,12 @@ fn World.check_gentler(self, lowered: Ordering<Size, Int>, raised: Ordering<Size
   }
 }
 
-// Runs each past input down the old list and the new one.
+// Runs each past input down the old list, where every rule was in force, and the new one.
 fn World.changes_in(self, order: [Size]) -> List<Change> {
   var changes = List<Change>()
   for id, input in @past {
     old_rule = @rules.find_where(rule => input.has(rule.condition)) else continue
-    new_rule = order.first_where(rule => input.has(rule)) else panic("a rule was lost")
+    new_rule = order.first_where(rule => @now_matches(rule, input)) else continue
     if @rules[old_rule].outcome != @rules[new_rule].outcome {
       changes.push(Change { input: id, old_rule, new_rule })
     }
@@ -305,6 +311,24 @@ test "every world of three rules, two outcomes, two examples and up to one prece
   }
 }
 
+test "every world of three rules, some of them retired, one example and up to one precedence" {
+  search = Search.among(all_orders(3))
+  var rules = rules_with([0, each(0, 1), each(0, 1)])
+  for rule in example_from(each(1..8)).input { rules[rule].is_retired = true }
+
+  fallback: Int? = if each(true, false) { each(0, 1) } else { none }
+  past = List.filled_by(8, bits => example_from(bits).input)
+  for bits in 0..16 {
+    world = World { rules, examples: [example_from(bits)], precedences: [], fallback, past }
+    world.check(search)
+    for earlier in 0..3 {
+      for later in 0..3 {
+        World { ..world, precedences: [Precedence { earlier, later }] }.check(search)
+      }
+    }
+  }
+}
+
 fn random_past(edit rng: random.Rng, rule_count: Size) -> List<List<Size>> {
   List.filled_by(rng.below(2 * rule_count), _ => {
     List.filled_by(rng.below(5), _ => Size(rng.below(rule_count)))
@@ -394,6 +418,34 @@ test "those worlds reach each kind of answer, and have moves beside an unmatched
 
   for ending in Ending.all { expect endings.count(each => each == ending) >= 20 }
   expect moved_with_unmatched >= 20
+}
+
+// Retires about a third of the rules. Most of the examples that they matched are approved again, as
+// the next rule in their input would judge them, or else few worlds would have an order.
+fn World.retire_some(edit self, edit rng: random.Rng) {
+  for edit rule in @rules { rule.is_retired = rng.chance(0.3) }
+
+  if @fallback is none and rng.chance(0.5) { @fallback = Int(rng.below(4)) }
+  for edit example in @examples {
+    if rng.chance(0.05) { continue }
+    next = example.input.first_where(rule => not @rules[rule].is_retired)
+    example.approved = if next is some(rule) { @rules[rule].outcome } else { @fallback else 0 }
+  }
+}
+
+test "random worlds with retired rules, which reach each kind of answer" {
+  var rng = random.new(1), endings = List<Ending>()
+  for rule_count in 1..=6 {
+    search = Search.among(all_orders(rule_count))
+    for _ in 0..400 {
+      var world = odd_world(edit rng, rule_count)
+      world.retire_some(edit rng)
+      ending = world.check(search)
+      if world.rules.any(rule => rule.is_retired) { endings.push(ending) }
+    }
+  }
+
+  for ending in Ending.all { expect endings.count(each => each == ending) >= 20 }
 }
 
 // The examples and precedences agree with one shuffled order, apart from a few strays.

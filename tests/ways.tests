@@ -1,36 +1,7 @@
-// A bookkeeper's rules, where AMAZON hides KINDLE from far above it.
+// Lowering, raising and the gentler way, and the past inputs that each changes.
 
-import ruleorder {
-  Answer, Change, Contradiction, Example, Move, Ordering, Precedence, Rule, Way, reorder,
-}
-
-data Ledger {
-  rules: List<Rule<Text, Text>> = [
-    Rule { condition: "AMAZON", outcome: "supplies" },
-    Rule { condition: "FEE", outcome: "bank" },
-    Rule { condition: "RAIL", outcome: "travel" },
-    Rule { condition: "KINDLE", outcome: "books" },
-  ],
-  examples: List<Example<Text, Text>> = [Example { input: "AMAZON KINDLE", approved: "books" }],
-  precedences: List<Precedence> = [],
-  fallback: Text? = none,
-  past: List<Text> = ["AMAZON FEE", "AMAZON KINDLE 2", "RAIL FEE", "CASH"],
-}
-
-fn is_in(word: Text, payment: Text) -> Bool { payment.contains(word) }
-
-fn Ledger.answer<E>(self, way: Way, matches: fn(Text, Text) -> Bool fails E) -> Answer<Text, Text> {
-  reorder(@rules, @examples, @precedences, matches, @fallback, way, @past)
-}
-
-fn Ledger.ordering(self, way: Way) -> Ordering<Text, Text> {
-  :ordered(found) = @answer(way, is_in) else panic("expected an order")
-  found
-}
-
-fn change(input: Size, old_rule: Size, new_rule: Size) -> Change {
-  Change { input, old_rule, new_rule }
-}
+import ruleorder { Contradiction, Example, Move, Precedence, Rule, Way, reorder }
+import ./ledger { Ledger, change, is_in }
 
 test "lowering the broad rule changes an input that had nothing to do with the example" {
   found = Ledger {}.ordering(:lower)
