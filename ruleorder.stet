@@ -52,8 +52,11 @@ pub data Ordering<Condition, Outcome> {
   // These are in the old list's order. The rules that aren't here kept their order among
   // themselves.
   moves: List<Move>,
-  // The past inputs that now get a different outcome, in ascending order.
+  // The past inputs that now get a different outcome from another rule, in ascending order.
   changes: List<Change> = [],
+  // Those that lose their outcome with no rule to take them over, in ascending order. There are
+  // none unless a rule is retired.
+  orphans: List<Orphan> = [],
   way: Direction = :lowered,
 }
 
@@ -74,6 +77,10 @@ pub data Move {
 // A past input that a different rule now decides, with a different outcome. Both rules are named by
 // their positions in the old list.
 pub data Change { input: Size, old_rule: Size, new_rule: Size }
+
+// A past input that only retired rules match. It now gets the fallback, which differs from its old
+// rule's outcome, or no outcome at all.
+pub data Orphan { input: Size, old_rule: Size }
 
 pub data Contradiction {
   // No order that honors the precedences gets all of these right. Without any one, some order does.
@@ -224,14 +231,14 @@ pub fn reorder<Condition: Copy, Input, Outcome: Copy + Equal, E>(
     :order(order, delays) => {
       proof order_carries_over(order, constraints, rules.size, trials, precedences)
       matched = match_past(past, rules, matches)
-      lowered = ordering_for(:lowered, order, delays, rules, examples.size, matched)
+      lowered = ordering_for(:lowered, order, delays, rules, examples.size, matched, fallback)
       proof moves_carry_over(lowered.moves, delays, lowered.order, constraints, trials, precedences)
       proof changes_carry_over(lowered.changes, lowered.order, rules, matched, past_hits)
       if way == :lower { return :ordered(lowered) }
 
       raised_order = raise(rules.size, constraints)
       rises = find_rises(raised_order, constraints)
-      raised = ordering_for(:raised, raised_order, rises, rules, examples.size, matched)
+      raised = ordering_for(:raised, raised_order, rises, rules, examples.size, matched, fallback)
       proof raising_carries_over(raised.order, constraints, rules.size, trials, precedences)
       proof rises_carry_over(raised.moves, rises, raised.order, constraints, trials, precedences)
       proof changes_carry_over(raised.changes, raised.order, rules, matched, past_hits)
@@ -350,7 +357,8 @@ fn rules_matching<Condition, Input, Outcome, E>(
   matching
 }
 
-// The gentler order is the one for which this is less.
+// The gentler order is the one for which this is less. Every order has the same orphans, so
+// counting them would make no difference.
 fn disturbance<Condition, Outcome>(found: Ordering<Condition, Outcome>) -> (Size, Size) {
   (found.changes.size, found.moves.size)
 }
@@ -362,6 +370,7 @@ fn ordering_for<Condition: Copy, Outcome: Copy + Equal>(
   rules: [Rule<Condition, Outcome>],
   example_count: Size,
   matched: [List<Size>],
+  fallback: Outcome?,
 ) -> Ordering<Condition, Outcome> {
   proved require is_order(order, rules.size)
 
@@ -376,7 +385,8 @@ fn ordering_for<Condition: Copy, Outcome: Copy + Equal>(
 
   moves = delays.map(delay => move_for(delay, example_count))
   changes = find_changes(order, rules, matched)
-  Ordering { rules: order.map(rule => rules[rule]), order, moves, changes, way }
+  orphans = find_orphans(rules, matched, fallback)
+  Ordering { rules: order.map(rule => rules[rule]), order, moves, changes, orphans, way }
 }
 
 fn find_changes<Condition, Outcome: Equal>(
@@ -398,7 +408,7 @@ fn find_changes<Condition, Outcome: Equal>(
 
     old_rule = matching.first() else continue
 
-    // This only finds a retired rule if there's no other.
+    // This only finds a retired rule if there's no other, and that's for `find_orphans`.
     new_rule = matching.min_by(rule => (rules[rule].is_retired, positions[rule])) else never
     if rules[new_rule].is_retired { continue }
 
@@ -409,6 +419,24 @@ fn find_changes<Condition, Outcome: Equal>(
   }
 
   changes
+}
+
+fn find_orphans<Condition, Outcome: Equal>(
+  rules: [Rule<Condition, Outcome>],
+  matched: [List<Size>],
+  fallback: Outcome?,
+) -> List<Orphan> {
+  require matched.all(matching => matching.all(rule => rule < rules.size))
+
+  var orphans = List<Orphan>()
+  for input, matching in matched {
+    old_rule = matching.first() else continue
+    if matching.all(rule => rules[rule].is_retired) and fallback != rules[old_rule].outcome {
+      orphans.push(Orphan { input, old_rule })
+    }
+  }
+
+  orphans
 }
 
 fn move_for(delay: Delay, example_count: Size) -> Move {

@@ -3,8 +3,8 @@
 
 import random
 import ruleorder {
-  Answer, Change, Contradiction, Example, Move, Ordering, Precedence, PrecedenceError, Rule, Way,
-  reorder,
+  Answer, Change, Contradiction, Example, Move, Ordering, Orphan, Precedence, PrecedenceError, Rule,
+  Way, reorder,
 }
 
 // A rule's condition is its own position, and an input lists the rules that match it.
@@ -179,7 +179,7 @@ fn World.check_ordering(self, found: Ordering<Size, Int>, search: Search) {
   expect found.rules == best.map(rule => @rules[rule])
   expect found.moves == @moves_in(best)
   expect found.moves.all(move => move.examples.size + move.precedences.size > 0)
-  expect found.changes == @changes_in(best)
+  expect (found.changes, found.orphans) == @changes_in(best)
 }
 
 fn World.check_raising(self, search: Search) -> Ordering<Size, Int> {
@@ -189,31 +189,37 @@ fn World.check_raising(self, search: Search) -> Ordering<Size, Int> {
   expect found.rules == best.map(rule => @rules[rule])
   expect found.moves == @rises_in(best)
   expect found.moves.all(move => move.examples.size + move.precedences.size > 0)
-  expect found.changes == @changes_in(best)
+  expect (found.changes, found.orphans) == @changes_in(best)
   found
 }
 
 fn World.check_gentler(self, lowered: Ordering<Size, Int>, raised: Ordering<Size, Int>) {
   :ordered(found) = @answer(:gentler) else panic("expected an order")
-  if raised.changes.size != lowered.changes.size {
-    expect found == if raised.changes.size < lowered.changes.size { raised } else { lowered }
+  by_raising = raised.changes.size + raised.orphans.size
+  by_lowering = lowered.changes.size + lowered.orphans.size
+  if by_raising != by_lowering {
+    expect found == if by_raising < by_lowering { raised } else { lowered }
   } else {
     expect found == if raised.moves.size < lowered.moves.size { raised } else { lowered }
   }
 }
 
 // Runs each past input down the old list, where every rule was in force, and the new one.
-fn World.changes_in(self, order: [Size]) -> List<Change> {
-  var changes = List<Change>()
+fn World.changes_in(self, order: [Size]) -> (List<Change>, List<Orphan>) {
+  var changes = List<Change>(), orphans = List<Orphan>()
   for id, input in @past {
     old_rule = @rules.find_where(rule => input.has(rule.condition)) else continue
-    new_rule = order.first_where(rule => @now_matches(rule, input)) else continue
+    new_rule = order.first_where(rule => @now_matches(rule, input)) else {
+      if @fallback != @rules[old_rule].outcome { orphans.push(Orphan { input: id, old_rule }) }
+      continue
+    }
+
     if @rules[old_rule].outcome != @rules[new_rule].outcome {
       changes.push(Change { input: id, old_rule, new_rule })
     }
   }
 
-  changes
+  (changes, orphans)
 }
 
 // Puts each rule that was passed back ahead of the first that passed it, and sees what goes wrong.

@@ -1,6 +1,6 @@
 // What follows when a rule is retired.
 
-import ruleorder { Answer, Contradiction, Example, Move, Precedence, Rule, Way }
+import ruleorder { Answer, Contradiction, Example, Move, Orphan, Precedence, Rule, Way, reorder }
 import ./ledger { Ledger, change, is_in }
 
 fn retiring(retired: [Size]) -> Ledger {
@@ -80,6 +80,33 @@ test "a retired rule's past input only changes if the rule that takes it over di
   ledger.examples.push(Example { input: "BC", approved: "x" })
   moved = ledger.ordering(way)
   expect moved.order == [0, 2, 1] and moved.changes.is_empty()
+}
+
+test "a past input that only retired rules match is an orphan of the first of them" {
+  ledger = Ledger { ..retiring([1, 2]), past: ["RAIL", "CASH", "RAIL FEE", "FEE KINDLE", "RAIL"] }
+  found = ledger.ordering(each(Way.all))
+  expect found.changes == [change(3, 1, 3)]
+  expect found.orphans == [
+    Orphan { input: 0, old_rule: 2 },
+    Orphan { input: 2, old_rule: 1 },
+    Orphan { input: 4, old_rule: 2 },
+  ]
+}
+
+test "it isn't listed if the fallback is the outcome that it had" {
+  ledger = Ledger { ..retiring([1, 2]), fallback: "travel", past: ["RAIL", "RAIL FEE"] }
+  found = ledger.ordering(each(Way.all))
+  expect found.changes.is_empty() and found.orphans == [Orphan { input: 1, old_rule: 1 }]
+}
+
+test "an outcome of none is lost too, unless the fallback is some(none)" {
+  rules: List<Rule<Text, Int?>> = [Rule { condition: "A", outcome: none, is_retired: true }]
+  examples = List<Example<Text, Int?>>()
+  past: List<Text> = ["A"]
+  expect reorder(rules, examples, [], is_in, past: past) is :ordered(lost)
+    and lost.orphans == [Orphan { input: 0, old_rule: 0 }]
+  expect reorder(rules, examples, [], is_in, fallback: some(none), past: past) is :ordered(kept)
+    and kept.orphans.is_empty()
 }
 
 data BadWord { word: Text }
