@@ -401,15 +401,17 @@ fn find_changes<Condition, Outcome: Equal>(
 
   if matched.is_empty() { return [] }
 
+  // A retired rule ranks below all the others, so it's only found for an input that has no other.
   positions = find_positions(order)
+  ranks =
+    List.filled_by(rules.size, at => if rules[at].is_retired { rules.size } else { positions[at] })
+
   var changes = List<Change>()
   for input, matching in matched {
     invariant lists_changes(changes, order, rules, matched, input)
 
     old_rule = matching.first() else continue
-
-    // This only finds a retired rule if there's no other, and that's for `find_orphans`.
-    new_rule = matching.min_by(rule => (rules[rule].is_retired, positions[rule])) else never
+    new_rule = matching.min_by(rule => ranks[rule]) else never
     if rules[new_rule].is_retired { continue }
 
     // An outcome such as NaN differs from itself, so the rules have to be compared too.
@@ -427,6 +429,8 @@ fn find_orphans<Condition, Outcome: Equal>(
   fallback: Outcome?,
 ) -> List<Orphan> {
   require matched.all(matching => matching.all(rule => rule < rules.size))
+
+  if matched.is_empty() or not rules.any(rule => rule.is_retired) { return [] }
 
   var orphans = List<Orphan>()
   for input, matching in matched {
