@@ -1,8 +1,9 @@
-// Runs 2,000 rules, 20,000 examples and 100,000 past inputs through a built program in every way.
-// It checks that each order works and lists the right changes, and that it took under five seconds.
+// Runs 2,000 rules, 20,000 examples and 100,000 past inputs through a built program in every way,
+// with no rule retired and then with a third of them. It checks that each order works and lists the
+// right past inputs, and that it took under five seconds.
 
 import random
-import ruleorder { Change, Example, Ordering, Rule, Way, reorder }
+import ruleorder { Change, Example, Ordering, Orphan, Rule, Way, reorder }
 
 const rule_count = 2_000
 
@@ -24,7 +25,12 @@ table Shape         | is_shuffled: Bool | reach: Size | outcome_count: Size {
   reversed_choices  | false             | 8           | 2
 }
 
-data World { rules: List<Rule<i32, Int>>, examples: List<Example<Input, Int>>, past: List<Input> }
+data World {
+  rules: List<Rule<i32, Int>>,
+  examples: List<Example<Input, Int>>,
+  past: List<Input>,
+  fallback: Int? = none,
+}
 
 // Its rules are in the hidden order.
 fn Shape.random_input(self, hidden: [i32], edit rng: random.Rng) -> Input {
@@ -50,38 +56,64 @@ fn Shape.world(self) -> World {
   World { rules, examples, past: List.filled_by(100_000, _ => @random_input(hidden, edit rng)) }
 }
 
-fn first_match(input: Input, positions: [Size]) -> Size {
-  Size(input.min_by(rule => positions[rule]) else never)
+// The examples still agree with the hidden order.
+fn World.retire_a_third(edit self) {
+  for at in 0..rule_count by 3 { @rules[at].is_retired = true }
+
+  @fallback = 0
+  for edit example in @examples {
+    next = example.input.first_where(rule => not @rules[rule].is_retired)
+    example.approved = if next is some(rule) { @rules[rule].outcome } else { 0 }
+  }
+}
+
+fn World.new_rule(self, input: Input, positions: [Size]) -> Size? {
+  in_force = input.filter(rule => not @rules[rule].is_retired)
+  Size(try in_force.min_by(rule => positions[rule]))
+}
+
+fn World.new_outcome(self, input: Input, positions: [Size]) -> Int? {
+  rule = @new_rule(input, positions) else return @fallback
+  @rules[rule].outcome
 }
 
 fn World.is_right(self, found: Ordering<i32, Int>) -> Bool {
   before = List.filled_by(rule_count, at => Size(at))
   after: List<Size> = before.map(rule => found.order.find(rule) else panic("a rule was lost"))
-  var changes = List<Change>()
+  var changes = List<Change>(), orphans = List<Orphan>()
   for id, input in @past {
-    old_rule = first_match(input, before)
-    new_rule = first_match(input, after)
-    if @rules[old_rule].outcome != @rules[new_rule].outcome {
+    old_rule = Size(input.min() else never)
+    if @new_outcome(input, after) == @rules[old_rule].outcome { continue }
+    if @new_rule(input, after) is some(new_rule) {
       changes.push(Change { input: id, old_rule, new_rule })
+    } else {
+      orphans.push(Orphan { input: id, old_rule })
     }
   }
 
   found.changes == changes
-    and @examples.all(each => @rules[first_match(each.input, after)].outcome == each.approved)
+    and found.orphans == orphans
+    and @examples.all(each => @new_outcome(each.input, after) == each.approved)
 }
 
 type Problem = wrong_answer | too_slow
 
+fn World.check(self, name: Str) {
+  for way in Way.all {
+    start = Clock.monotonic()
+    answer = reorder(@rules, @examples, [], matches, @fallback, way, @past)
+    time = Clock.monotonic() - start
+    Console.print("{name}, {way}: {time.ms()} ms")
+    if not (answer is :ordered(found) and @is_right(found)) { fail Problem.wrong_answer }
+    if time >= 5s { fail Problem.too_slow }
+  }
+}
+
 fn main() {
   for shape in Shape.all {
-    world = shape.world()
-    for way in Way.all {
-      start = Clock.monotonic()
-      answer = reorder(world.rules, world.examples, [], matches, way: way, past: world.past)
-      time = Clock.monotonic() - start
-      Console.print("{shape}, {way}: {time.ms()} ms")
-      if not (answer is :ordered(found) and world.is_right(found)) { fail Problem.wrong_answer }
-      if time >= 5s { fail Problem.too_slow }
-    }
+    var world = shape.world()
+    world.check("{shape}")
+    world.retire_a_third()
+    world.check("{shape} with retired rules")
   }
 }
