@@ -296,7 +296,7 @@ spec fn is_circle(ids: [Size], rule_count: Int, precedences: [Precedence]) -> Bo
     and are_to_blame(ids, [], rule_count, [], precedences)
 }
 
-// Which rules match one past input.
+// Which rules match one past input, retired or not.
 spec data Hits { by_rule: List<Bool> }
 
 spec fn hits_of<Condition, Input, Outcome, E>(
@@ -309,8 +309,12 @@ spec fn hits_of<Condition, Input, Outcome, E>(
 
 spec fn Hits.has(self, rule: Int) -> Bool { @by_rule.get(rule) else false }
 
+spec fn is_in_force<Condition, Outcome>(rule: Size, rules: [Rule<Condition, Outcome>]) -> Bool {
+  rule < rules.size and not rules[rule].is_retired
+}
+
 // The first rules to match in the old list and in the new one are these two, and they differ in
-// their outcomes too.
+// their outcomes too. Retired rules only match in the old one.
 spec fn is_change<Condition, Outcome: Equal>(
   hits: Hits,
   old_rule: Int,
@@ -319,7 +323,7 @@ spec fn is_change<Condition, Outcome: Equal>(
   rules: [Rule<Condition, Outcome>],
 ) -> Bool {
   hits.by_rule.find_where(is_hit => is_hit) is some(first)
-    and order.find_where(rule => hits.has(rule)) is some(at)
+    and order.find_where(rule => hits.has(rule) and is_in_force(rule, rules)) is some(at)
     and old_rule == first
     and new_rule == order[at]
     and old_rule != new_rule
@@ -353,7 +357,45 @@ spec fn are_changes_of<Condition, Outcome: Equal>(
     }
 }
 
-// This is the whole answer of the way that it names.
+// This rule was the first to match in the old list, none matches in the new one, and the fallback
+// isn't its outcome.
+spec fn is_orphan<Condition, Outcome: Equal>(
+  hits: Hits,
+  old_rule: Int,
+  rules: [Rule<Condition, Outcome>],
+  fallback: Outcome?,
+) -> Bool {
+  hits.by_rule.find_where(is_hit => is_hit) is some(first)
+    and old_rule == first
+    and old_rule < rules.size
+    and (every rule: Size { not (hits.has(rule) and is_in_force(rule, rules)) })
+    and fallback != rules[old_rule].outcome
+}
+
+// Each orphan is listed once, in ascending order, and no other past input is.
+spec fn are_orphans_of<Condition, Outcome: Equal>(
+  orphans: [Orphan],
+  rules: [Rule<Condition, Outcome>],
+  past_hits: [Hits],
+  fallback: Outcome?,
+) -> Bool {
+  (every orphan in orphans {
+    orphan.input < past_hits.size
+      and is_orphan(past_hits[orphan.input], orphan.old_rule, rules, fallback)
+  })
+    and (every at, orphan in orphans {
+      every earlier in 0..at { orphans[earlier].input < orphan.input }
+    })
+    and every input, hits in past_hits {
+      every old_rule: Size {
+        if is_orphan(hits, old_rule, rules, fallback) {
+          any orphan in orphans { orphan.input == input }
+        }
+      }
+    }
+}
+
+// This is the whole answer of the way that it names, apart from the orphans, which no way affects.
 spec fn is_answer_of_its_way<Condition, Outcome: Equal>(
   found: Ordering<Condition, Outcome>,
   rules: [Rule<Condition, Outcome>],

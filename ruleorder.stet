@@ -149,6 +149,7 @@ pub fn reorder<Condition: Copy, Input, Outcome: Copy + Equal, E>(
   // A past input is listed exactly when its outcome changes, with the rules that decide it.
   claim if succeeds and result is :ordered(found) {
     are_changes_of(found.changes, found.order, rules, past_hits)
+      and are_orphans_of(found.orphans, rules, past_hits, fallback)
   }
 
   // The gentler way's answer is gentler than the other way's. Each way has only one answer.
@@ -234,6 +235,7 @@ pub fn reorder<Condition: Copy, Input, Outcome: Copy + Equal, E>(
       lowered = ordering_for(:lowered, order, delays, rules, examples.size, matched, fallback)
       proof moves_carry_over(lowered.moves, delays, lowered.order, constraints, trials, precedences)
       proof changes_carry_over(lowered.changes, lowered.order, rules, matched, past_hits)
+      proof orphans_carry_over(lowered.orphans, rules, matched, past_hits, fallback)
       if way == :lower { return :ordered(lowered) }
 
       raised_order = raise(rules.size, constraints)
@@ -242,6 +244,7 @@ pub fn reorder<Condition: Copy, Input, Outcome: Copy + Equal, E>(
       proof raising_carries_over(raised.order, constraints, rules.size, trials, precedences)
       proof rises_carry_over(raised.moves, rises, raised.order, constraints, trials, precedences)
       proof changes_carry_over(raised.changes, raised.order, rules, matched, past_hits)
+      proof orphans_carry_over(raised.orphans, rules, matched, past_hits, fallback)
       prove is_answer_of_its_way(lowered, rules, trials, precedences, past_hits)
       prove is_answer_of_its_way(raised, rules, trials, precedences, past_hits)
       should_raise = way == :raise or disturbance(raised) < disturbance(lowered)
@@ -382,6 +385,7 @@ fn ordering_for<Condition: Copy, Outcome: Copy + Equal>(
   claim result.moves.size == delays.size
     and every at, move in result.moves { is_move_for(move, delays[at], example_count) }
   claim lists_changes(result.changes, result.order, rules, matched, matched.size)
+  claim lists_orphans(result.orphans, rules, matched, fallback, matched.size)
 
   moves = delays.map(delay => move_for(delay, example_count))
   changes = find_changes(order, rules, matched)
@@ -429,11 +433,14 @@ fn find_orphans<Condition, Outcome: Equal>(
   fallback: Outcome?,
 ) -> List<Orphan> {
   require matched.all(matching => matching.all(rule => rule < rules.size))
+  claim lists_orphans(result, rules, matched, fallback, matched.size)
 
   if matched.is_empty() or not rules.any(rule => rule.is_retired) { return [] }
 
   var orphans = List<Orphan>()
   for input, matching in matched {
+    invariant lists_orphans(orphans, rules, matched, fallback, input)
+
     old_rule = matching.first() else continue
     if matching.all(rule => rules[rule].is_retired) and fallback != rules[old_rule].outcome {
       orphans.push(Orphan { input, old_rule })

@@ -1,5 +1,5 @@
-// Why the changes that are found from lists of matching rules are the real ones. None of this is
-// compiled.
+// Why the changes and orphans that are found from lists of matching rules are the real ones. None
+// of this is compiled.
 
 part of ruleorder
 
@@ -11,8 +11,12 @@ spec fn lists_past_hits(matched: [List<Size>], past_hits: [Hits]) -> Bool {
   matched.size == past_hits.size and every id, hits in past_hits { lists_hits(matched[id], hits) }
 }
 
-spec fn new_rule_for(matching: [Size], order: [Size]) -> Size? {
-  order[try order.find_where(rule => matching.has(rule))]
+spec fn new_rule_for<Condition, Outcome>(
+  matching: [Size],
+  order: [Size],
+  rules: [Rule<Condition, Outcome>],
+) -> Size? {
+  order[try order.find_where(rule => matching.has(rule) and is_in_force(rule, rules))]
 }
 
 spec fn is_changed<Condition, Outcome: Equal>(
@@ -21,7 +25,7 @@ spec fn is_changed<Condition, Outcome: Equal>(
   rules: [Rule<Condition, Outcome>],
 ) -> Bool {
   matching.size > 0
-    and new_rule_for(matching, order) is some(new_rule)
+    and new_rule_for(matching, order, rules) is some(new_rule)
     and new_rule != matching[0]
     and new_rule < rules.size
     and matching[0] < rules.size
@@ -41,7 +45,7 @@ spec fn lists_changes<Condition, Outcome: Equal>(
       and change.input < matched.size
       and is_changed(matched[change.input], order, rules)
       and change.old_rule == matched[change.input][0]
-      and new_rule_for(matched[change.input], order) == change.new_rule
+      and new_rule_for(matched[change.input], order, rules) == change.new_rule
   })
     and (every at, change in changes {
       every earlier in 0..at { changes[earlier].input < change.input }
@@ -71,8 +75,63 @@ proof fn changes_carry_over<Condition, Outcome: Equal>(
         is_change(hits, old_rule, new_rule, order, rules)
           == (is_changed(matched[input], order, rules)
             and old_rule == matched[input][0]
-            and new_rule_for(matched[input], order) == new_rule)
+            and new_rule_for(matched[input], order, rules) == new_rule)
       }
+    }
+  }
+}
+
+spec fn is_orphaned<Condition, Outcome: Equal>(
+  matching: [Size],
+  rules: [Rule<Condition, Outcome>],
+  fallback: Outcome?,
+) -> Bool {
+  matching.size > 0
+    and matching[0] < rules.size
+    and (every rule in matching { not is_in_force(rule, rules) })
+    and fallback != rules[matching[0]].outcome
+}
+
+// These are just the orphans among the past inputs before `end`.
+spec fn lists_orphans<Condition, Outcome: Equal>(
+  orphans: [Orphan],
+  rules: [Rule<Condition, Outcome>],
+  matched: [List<Size>],
+  fallback: Outcome?,
+  end: Int,
+) -> Bool {
+  (every orphan in orphans {
+    orphan.input < end
+      and orphan.input < matched.size
+      and is_orphaned(matched[orphan.input], rules, fallback)
+      and orphan.old_rule == matched[orphan.input][0]
+  })
+    and (every at, orphan in orphans {
+      every earlier in 0..at { orphans[earlier].input < orphan.input }
+    })
+    and every input, matching in matched {
+      if input < end and is_orphaned(matching, rules, fallback) {
+        any orphan in orphans { orphan.input == input }
+      }
+    }
+}
+
+proof fn orphans_carry_over<Condition, Outcome: Equal>(
+  orphans: [Orphan],
+  rules: [Rule<Condition, Outcome>],
+  matched: [List<Size>],
+  past_hits: [Hits],
+  fallback: Outcome?,
+) {
+  require lists_past_hits(matched, past_hits),
+    lists_orphans(orphans, rules, matched, fallback, matched.size)
+  require every hits in past_hits { hits.by_rule.size <= 1 << 48 }
+  claim are_orphans_of(orphans, rules, past_hits, fallback)
+
+  prove every input, hits in past_hits {
+    every old_rule: Size {
+      is_orphan(hits, old_rule, rules, fallback)
+        == (is_orphaned(matched[input], rules, fallback) and old_rule == matched[input][0])
     }
   }
 }
