@@ -421,3 +421,56 @@ spec fn is_gentler_than<Condition, Outcome>(
   if found.moves.size != other.moves.size { return found.moves.size < other.moves.size }
   found.way == :lowered
 }
+
+// What a caller's own program does with a list. These two share no term with those above.
+spec fn old_outcome<Condition, Input, Outcome: Copy, E>(
+  input: Input,
+  rules: [Rule<Condition, Outcome>],
+  matches: fn(Condition, Input) -> Bool fails E,
+  fallback: Outcome?,
+) -> Outcome? {
+  first = rules.find_where(rule => matches(rule.condition, input) returns true) else return fallback
+  rules[first].outcome
+}
+
+spec fn new_outcome<Condition, Input, Outcome: Copy, E>(
+  input: Input,
+  rules: [Rule<Condition, Outcome>],
+  matches: fn(Condition, Input) -> Bool fails E,
+  fallback: Outcome?,
+) -> Outcome? {
+  first = rules.find_where(
+    rule => not rule.is_retired and (matches(rule.condition, input) returns true)
+  ) else return fallback
+  rules[first].outcome
+}
+
+spec fn is_listed<Condition, Outcome>(id: Int, found: Ordering<Condition, Outcome>) -> Bool {
+  (any change in found.changes { change.input == id })
+    or any orphan in found.orphans { orphan.input == id }
+}
+
+spec fn gives_approved_outcomes<Condition, Input, Outcome: Copy + Equal, E>(
+  rules: [Rule<Condition, Outcome>],
+  examples: [Example<Input, Outcome>],
+  matches: fn(Condition, Input) -> Bool fails E,
+  fallback: Outcome?,
+) -> Bool {
+  every example in examples {
+    new_outcome(example.input, rules, matches, fallback) == example.approved
+  }
+}
+
+spec fn lists_what_differs<Condition, Input, Outcome: Copy + Equal, E>(
+  found: Ordering<Condition, Outcome>,
+  rules: [Rule<Condition, Outcome>],
+  past: [Input],
+  matches: fn(Condition, Input) -> Bool fails E,
+  fallback: Outcome?,
+) -> Bool {
+  every id, input in past {
+    is_listed(id, found)
+      == (new_outcome(input, found.rules, matches, fallback)
+        != old_outcome(input, rules, matches, fallback))
+  }
+}

@@ -8,7 +8,7 @@ pub module
 
 must not panic
 
-part definitions, proofs/ruleorder, proofs/raising, proofs/past
+part definitions, proofs/ruleorder, proofs/raising, proofs/past, proofs/outcomes
 
 import ./solver/constraint {
   Constraint, has_no_repeat, is_ascending, is_order, is_solution, passes_only_held_rules,
@@ -152,6 +152,19 @@ pub fn reorder<Condition: Copy, Input, Outcome: Copy + Equal, E>(
       and are_orphans_of(found.orphans, rules, past_hits, fallback)
   }
 
+  // A retired rule decides nothing. Whoever runs the returned list and skips those rules gets each
+  // example's approved outcome, and no past input is said to go to one.
+  claim if succeeds and result is :ordered(found) {
+    gives_approved_outcomes(found.rules, examples, matches, fallback)
+      and every change in found.changes { is_in_force(change.new_rule, rules) }
+  }
+
+  // No past input gains, loses or changes its outcome unless the caller is told, and none is listed
+  // that doesn't.
+  claim if succeeds and result is :ordered(found) {
+    lists_what_differs(found, rules, past, matches, fallback)
+  }
+
   // The gentler way's answer is gentler than the other way's. Each way has only one answer.
   claim if succeeds and result is :ordered(found) and way == :gentler {
     any other: Ordering<Condition, Outcome> {
@@ -236,6 +249,7 @@ pub fn reorder<Condition: Copy, Input, Outcome: Copy + Equal, E>(
       proof moves_carry_over(lowered.moves, delays, lowered.order, constraints, trials, precedences)
       proof changes_carry_over(lowered.changes, lowered.order, rules, matched, past_hits)
       proof orphans_carry_over(lowered.orphans, rules, matched, past_hits, fallback)
+      proof outcomes_carry_over(lowered, rules, examples, matches, fallback, past)
       if way == :lower { return :ordered(lowered) }
 
       raised_order = raise(rules.size, constraints)
@@ -245,6 +259,7 @@ pub fn reorder<Condition: Copy, Input, Outcome: Copy + Equal, E>(
       proof rises_carry_over(raised.moves, rises, raised.order, constraints, trials, precedences)
       proof changes_carry_over(raised.changes, raised.order, rules, matched, past_hits)
       proof orphans_carry_over(raised.orphans, rules, matched, past_hits, fallback)
+      proof outcomes_carry_over(raised, rules, examples, matches, fallback, past)
       prove is_answer_of_its_way(lowered, rules, trials, precedences, past_hits)
       prove is_answer_of_its_way(raised, rules, trials, precedences, past_hits)
       should_raise = way == :raise or disturbance(raised) < disturbance(lowered)
