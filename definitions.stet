@@ -422,7 +422,8 @@ spec fn is_gentler_than<Condition, Outcome>(
   found.way == :lowered
 }
 
-// What a caller's own program does with a list. These two share no term with those above.
+// The rest is about a caller's own program, which runs a list from the top. It uses none of the
+// terms above, so that a slip in those can't hide here too.
 spec fn old_outcome<Condition, Input, Outcome: Copy, E>(
   input: Input,
   rules: [Rule<Condition, Outcome>],

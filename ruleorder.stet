@@ -257,6 +257,8 @@ pub fn reorder<Condition: Copy, Input, Outcome: Copy + Equal, E>(
       raised = ordering_for(:raised, raised_order, rises, rules, examples.size, matched, fallback)
       proof raising_carries_over(raised.order, constraints, rules.size, trials, precedences)
       proof rises_carry_over(raised.moves, rises, raised.order, constraints, trials, precedences)
+
+      // Its past inputs are right for the same reasons as the lowered order's.
       proof changes_carry_over(raised.changes, raised.order, rules, matched, past_hits)
       proof orphans_carry_over(raised.orphans, rules, matched, past_hits, fallback)
       proof outcomes_carry_over(raised, rules, examples, matches, fallback, past)
@@ -427,6 +429,7 @@ fn find_changes<Condition, Outcome: Equal>(
 
   var changes = List<Change>()
   for input, matching in matched {
+    // So far, just the inputs that another rule takes to a different outcome are listed.
     invariant lists_changes(changes, order, rules, matched, input)
 
     old_rule = matching.first() else continue
@@ -454,6 +457,7 @@ fn find_orphans<Condition, Outcome: Equal>(
 
   var orphans = List<Orphan>()
   for input, matching in matched {
+    // So far, just the inputs that lose their outcome to no other rule are listed.
     invariant lists_orphans(orphans, rules, matched, fallback, input)
 
     old_rule = matching.first() else continue

@@ -9,24 +9,6 @@ spec fn is_rearranged<Condition, Outcome>(
   is_order(found.order, rules.size) and identical(found.rules, found.order.map(rule => rules[rule]))
 }
 
-proof fn example_gets_its_outcome<Condition, Input, Outcome: Copy + Equal, E>(
-  example: Example<Input, Outcome>,
-  found: Ordering<Condition, Outcome>,
-  rules: [Rule<Condition, Outcome>],
-  matches: fn(Condition, Input) -> Bool fails E,
-  fallback: Outcome?,
-) {
-  require is_rearranged(found, rules),
-    gets_right(found.order, trial_of(example, rules, matches, fallback))
-  claim new_outcome(example.input, found.rules, matches, fallback) == example.approved
-
-  trial = trial_of(example, rules, matches, fallback)
-  prove every at, rule in found.rules {
-    (trial.verdict(found.order[at]) != :no_match)
-      == (not rule.is_retired and (matches(rule.condition, example.input) returns true))
-  }
-}
-
 proof fn past_input_is_listed_if_it_differs<Condition, Input, Outcome: Copy + Equal, E>(
   id: Int,
   input: Input,
@@ -50,19 +32,6 @@ proof fn past_input_is_listed_if_it_differs<Condition, Input, Outcome: Copy + Eq
     (hits.has(found.order[at]) and is_in_force(found.order[at], rules))
       == (not rule.is_retired and (matches(rule.condition, input) returns true))
   }
-
-  before = old_outcome(input, rules, matches, fallback)
-  after = new_outcome(input, found.rules, matches, fallback)
-  if hits.by_rule.find_where(is_hit => is_hit) is some(first) {
-    prove before == rules[first].outcome
-    if found.order.find_where(rule => hits.has(rule) and is_in_force(rule, rules)) is some(at) {
-      prove after == rules[found.order[at]].outcome
-      prove is_change(hits, first, found.order[at], found.order, rules) == (after != before)
-    } else {
-      prove after == fallback
-      prove is_orphan(hits, first, rules, fallback) == (after != before)
-    }
-  }
 }
 
 proof fn outcomes_carry_over<Condition, Input, Outcome: Copy + Equal, E>(
@@ -82,13 +51,6 @@ proof fn outcomes_carry_over<Condition, Input, Outcome: Copy + Equal, E>(
 
   claim gives_approved_outcomes(found.rules, examples, matches, fallback)
   claim lists_what_differs(found, rules, past, matches, fallback)
-
-  prove every id, example in examples {
-    new_outcome(example.input, found.rules, matches, fallback) == example.approved
-  } by {
-    prove gets_right(found.order, trials[id])
-    example_gets_its_outcome(example, found, rules, matches, fallback)
-  }
 
   prove every id, input in past {
     is_listed(id, found)

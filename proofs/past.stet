@@ -127,11 +127,4 @@ proof fn orphans_carry_over<Condition, Outcome: Equal>(
     lists_orphans(orphans, rules, matched, fallback, matched.size)
   require every hits in past_hits { hits.by_rule.size <= 1 << 48 }
   claim are_orphans_of(orphans, rules, past_hits, fallback)
-
-  prove every input, hits in past_hits {
-    every old_rule: Size {
-      is_orphan(hits, old_rule, rules, fallback)
-        == (is_orphaned(matched[input], rules, fallback) and old_rule == matched[input][0])
-    }
-  }
 }
