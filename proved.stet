@@ -31,3 +31,16 @@ pub fn reorder_any_failing_table(
     matched.has(input)
   }, fallback, way, past)
 }
+
+// Floats stand for the outcomes that may differ from themselves, as NaN does. A user's release can
+// prove the package's claims again for its own types, so they have to be true of these too.
+pub fn reorder_any_table_of_floats(
+  rules: [Rule<List<Int>, F64>],
+  examples: [Example<Int, F64>],
+  precedences: [Precedence],
+  fallback: F64?,
+  way: Way,
+  past: [Int],
+) -> Answer<List<Int>, F64> {
+  reorder(rules, examples, precedences, (inputs, input) => inputs.has(input), fallback, way, past)
+}
