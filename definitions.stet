@@ -470,8 +470,20 @@ spec fn lists_what_differs<Condition, Input, Outcome: Copy + Equal, E>(
   fallback: Outcome?,
 ) -> Bool {
   every id, input in past {
-    is_listed(id, found)
-      == (new_outcome(input, found.rules, matches, fallback)
-        != old_outcome(input, rules, matches, fallback))
+    is_listed_if_it_differs(id, input, found, rules, matches, fallback)
   }
+}
+
+// An outcome such as NaN differs even from itself, so comparing can't show whether it has changed.
+spec fn is_listed_if_it_differs<Condition, Input, Outcome: Copy + Equal, E>(
+  id: Int,
+  input: Input,
+  found: Ordering<Condition, Outcome>,
+  rules: [Rule<Condition, Outcome>],
+  matches: fn(Condition, Input) -> Bool fails E,
+  fallback: Outcome?,
+) -> Bool {
+  before = old_outcome(input, rules, matches, fallback)
+  after = new_outcome(input, found.rules, matches, fallback)
+  before != before or is_listed(id, found) == (after != before)
 }

@@ -23,9 +23,7 @@ proof fn past_input_is_listed_if_it_differs<Condition, Input, Outcome: Copy + Eq
     past_hits[id] == hits_of(input, rules, matches)
   require are_changes_of(found.changes, found.order, rules, past_hits)
   require are_orphans_of(found.orphans, rules, past_hits, fallback)
-  claim is_listed(id, found)
-    == (new_outcome(input, found.rules, matches, fallback)
-      != old_outcome(input, rules, matches, fallback))
+  claim is_listed_if_it_differs(id, input, found, rules, matches, fallback)
 
   hits = past_hits[id]
   prove every at, rule in found.rules {
@@ -53,9 +51,7 @@ proof fn outcomes_carry_over<Condition, Input, Outcome: Copy + Equal, E>(
   claim lists_what_differs(found, rules, past, matches, fallback)
 
   prove every id, input in past {
-    is_listed(id, found)
-      == (new_outcome(input, found.rules, matches, fallback)
-        != old_outcome(input, rules, matches, fallback))
+    is_listed_if_it_differs(id, input, found, rules, matches, fallback)
   } by {
     past_input_is_listed_if_it_differs(id, input, found, rules, matches, fallback, past_hits)
   }

@@ -1,4 +1,8 @@
 // The one kind of demand that the solver knows. Rules are numbered from 0, in their current order.
+//
+// The solver's claims call only spec functions, even to compare two numbers. One that calls
+// ordinary code only holds if that code returns, and then a user's `must not panic` can't use it to
+// rule out a guard (test/released.sh).
 
 // Each of the followers has to come after at least one of the leaders.
 //
@@ -13,8 +17,8 @@ pub fn gate_for(rule: Size) -> Constraint { Constraint { leaders: [], followers:
 pub spec fn Constraint.is_gate(self) -> Bool { @leaders.size == 0 and @followers.size == 1 }
 
 // Whether it names only rules that are in the list.
-pub fn Constraint.fits(self, rule_count: Size) -> Bool {
-  @leaders.all(rule => rule < rule_count) and @followers.all(rule => rule < rule_count)
+pub spec fn Constraint.fits(self, rule_count: Int) -> Bool {
+  (every rule in @leaders { rule < rule_count }) and every rule in @followers { rule < rule_count }
 }
 
 // The order may be unfinished, and then this is about the followers that it has so far.

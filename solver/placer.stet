@@ -218,7 +218,10 @@ fn Placer.release_followers(edit self, id: Size) {
     @holds[rule] == (old @holds)[rule] - @constraints[id].followers.count_of(rule)
   }
 
-  claim if is_heap((old @ready).items(), is_earlier) { is_heap(@ready.items(), is_earlier) }
+  claim if is_heap((old @ready).items(), (a, b) => a < b) {
+    is_heap(@ready.items(), (a, b) => a < b)
+  }
+
   claim every rule: Size {
     is_freed = rule < @holds.size and @holds[rule] <= 0 < (old @holds)[rule]
     @ready.items().count_of(rule)
@@ -288,7 +291,7 @@ pub fn index_leaders(rule_count: Size, constraints: [Constraint]) -> List<List<S
 }
 
 fn without_holds(holds: [Size]) -> Heap<Size> {
-  claim is_heap(result.items(), is_earlier)
+  claim is_heap(result.items(), (a, b) => a < b)
   claim every rule: Size {
     result.items().count_of(rule) == if rule < holds.size and holds[rule] == 0 { 1 } else { 0 }
   }
@@ -303,7 +306,7 @@ fn without_holds(holds: [Size]) -> Heap<Size> {
 
 fn without_holds_among(rules: [Size], holds: [Size]) -> Heap<Size> {
   proved require rules.all_distinct(rule => Int(rule)) and every rule in rules { rule < holds.size }
-  claim is_heap(result.items(), is_earlier)
+  claim is_heap(result.items(), (a, b) => a < b)
   claim every rule: Size {
     result.items().count_of(rule) == if rules.has(rule) and holds[rule] == 0 { 1 } else { 0 }
   }

@@ -12,8 +12,7 @@ pub type Solution = order(List<Size>, List<Delay>) | conflict(List<Size>)
 
 // The first `example_count` constraints are those that a conflict should have few of.
 pub fn solve(rule_count: Size, constraints: [Constraint], example_count: Size = 0) -> Solution {
-  // A `proved require` here would have to be proved again by each program that calls `reorder`.
-  require constraints.all(constraint => constraint.fits(rule_count))
+  proved require every constraint in constraints { constraint.fits(rule_count) }
   claim if result is :order(order, _) {
     order.size == rule_count and order.all(rule => rule < rule_count)
   }
@@ -35,7 +34,7 @@ fn find_conflict(take checkpoint: Placer) -> List<Size> {
   spec rule_count = (old checkpoint).rule_count
   spec constraints = (old checkpoint).constraints
 
-  proved require checkpoint.is_valid() and checkpoint.is_at_rest() and not checkpoint.is_complete()
+  proved require checkpoint.is_valid() and checkpoint.is_stuck()
   proved require has_waived_the_rest(checkpoint, [], 0)
   claim is_minimal_conflict(result, rule_count, constraints, 0)
 

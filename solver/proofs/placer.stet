@@ -14,6 +14,8 @@ pub spec fn Placer.allows(self, order: [Size]) -> Bool {
 // It has placed all that it can.
 pub spec fn Placer.is_at_rest(self) -> Bool { @ready.items().size == 0 }
 
+pub spec fn Placer.is_stuck(self) -> Bool { @is_at_rest() and @order.size != @rule_count }
+
 pub spec fn Placer.is_valid(self) -> Bool {
   @has_right_sizes()
     and is_leader_index(@led_by, @constraints)
@@ -35,7 +37,7 @@ pub proof fn complete_order_is_right(placer: Placer) {
 }
 
 pub proof fn stuck_means_no_order(placer: Placer, order: [Size]) {
-  require placer.is_valid(), placer.is_at_rest(), not placer.is_complete()
+  require placer.is_valid(), placer.is_stuck()
   claim not (is_order(order, placer.rule_count) and placer.allows(order))
 
   pigeonhole_in_range(placer.order, rule => Int(rule), 0, placer.rule_count)
@@ -67,7 +69,7 @@ proof fn earlier_rules_are_held(placer: Placer, first_ready: Size) {
   claim passes_only_held_rules(placer.order + [first_ready], placer.constraints)
 
   // No earlier rule is ready, so each is placed or held back.
-  heap_root_is_minimum(placer.ready.items(), is_earlier)
+  heap_root_is_minimum(placer.ready.items(), (a, b) => a < b)
 }
 
 spec fn Placer.has_right_sizes(self) -> Bool {
@@ -94,7 +96,7 @@ spec fn Placer.has_right_holds(self) -> Bool {
 }
 
 spec fn Placer.has_right_ready_rules(self) -> Bool {
-  is_heap(@ready.items(), is_earlier)
+  is_heap(@ready.items(), (a, b) => a < b)
     and (every rule in @order { rule < @holds.size and @holds[rule] == 0 })
     and every rule: Size {
       is_ready = rule < @holds.size and @holds[rule] == 0 and not @order.has(rule)

@@ -16,7 +16,7 @@ spec fn has_waived_the_rest(placer: Placer, kept: [Size], end: Int) -> Bool {
 }
 
 proof fn stuck_means_conflict(placer: Placer, kept: [Size], end: Int) {
-  require placer.is_valid(), placer.is_at_rest(), not placer.is_complete()
+  require placer.is_valid(), placer.is_stuck()
   require has_waived_the_rest(placer, kept, end)
   claim not can_meet(kept, end, placer.rule_count, placer.constraints)
 
