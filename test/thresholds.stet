@@ -1,0 +1,99 @@
+// Runs lists of thresholds through a built program in every way, and checks the answers and their
+// times. An example matches half of the rules, and most of its right rules wait for one another.
+
+import random
+import ruleorder { Example, Ordering, Rule, Way, reorder }
+
+fn matches(least: Int, amount: Int) -> Bool { amount >= least }
+
+data World { name: Text, rules: List<Rule<Int, Int>>, examples: List<Example<Int, Int>> }
+
+// The thresholds are 0 and up, in any order. Each is the amount of ten examples, which get its
+// outcome.
+fn world_of(name: Str, thresholds: [Int], outcomes: [Int]) -> World {
+  World {
+    name,
+    rules: thresholds.map(least => Rule { condition: least, outcome: outcomes[least] }),
+    examples: List.filled_by(10 * thresholds.size, id => {
+      amount = id % thresholds.size
+      Example<Int, Int> { input: amount, approved: outcomes[amount] }
+    }),
+  }
+}
+
+fn lowest_first(count: Size) -> List<Int> { List.filled_by(count, at => Int(at)) }
+
+fn catch_all_first(count: Size) -> List<Int> { List.filled_by(count, at => (count - at) % count) }
+
+fn parities(count: Size) -> List<Int> { List.filled_by(count, least => least % 2) }
+
+fn gets_right(rules: [Rule<Int, Int>], example: Example<Int, Int>) -> Bool {
+  rules.first_where(rule => matches(rule.condition, example.input))?.outcome == example.approved
+}
+
+type Problem = wrong_answer | too_slow
+
+fn World.order(self, way: Way, limit: Duration) -> Ordering<Int, Int> {
+  start = Clock.monotonic()
+  answer = reorder(@rules, @examples, [], matches, way: way)
+  time = Clock.monotonic() - start
+  Console.print("{@name}, {way}: {time.ms()} ms")
+  if time >= limit { fail Problem.too_slow }
+
+  :ordered(found) = answer else fail Problem.wrong_answer
+  if not @examples.all(example => gets_right(found.rules, example)) { fail Problem.wrong_answer }
+  found
+}
+
+fn check_wrong_way_round() {
+  world = world_of("1,000 the wrong way round", lowest_first(1_000), parities(1_000))
+  for way in Way.all {
+    found = world.order(way, 5s)
+    is_right = found.order == List.filled_by(1_000, at => Size(999 - at))
+      and found.moves.size == 999
+      and (found.way == :raised) == (way == :raise)
+    if not is_right { fail Problem.wrong_answer }
+  }
+}
+
+fn check_catch_all() {
+  world = world_of("a catch-all above 1,999", catch_all_first(2_000), parities(2_000))
+  for way in Way.all {
+    found = world.order(way, 10s)
+    is_right = found.order == List.filled_by(2_000, at => Size((at + 1) % 2_000))
+      and found.moves.size == (if way == :raise { 1_999 } else { 1 })
+      and (found.way == :raised) == (way == :raise)
+    if not is_right { fail Problem.wrong_answer }
+  }
+}
+
+fn fingerprint(order: [Size]) -> Int {
+  var sum = 0
+  for rule in order { sum = (sum * 1_009 + rule) % 1_000_003 }
+
+  sum
+}
+
+// Many orders work here. The fingerprints are of those that an earlier, slower raiser found.
+fn check_three_outcomes() {
+  var rng = random.new(1), shuffled = lowest_first(1_000)
+  rng.shuffle(edit shuffled)
+  outcomes = List.filled_by(1_000, _ => Int(rng.below(3)))
+  for (world, fingerprints) in [
+    (
+      world_of("three outcomes, lowest first", lowest_first(1_000), outcomes),
+      [885_265, 885_265, 885_265],
+    ),
+    (world_of("three outcomes, shuffled", shuffled, outcomes), [80_111, 823_356, 823_356]),
+  ] {
+    for at, way in Way.all {
+      if fingerprint(world.order(way, 5s).order) != fingerprints[at] { fail Problem.wrong_answer }
+    }
+  }
+}
+
+fn main() {
+  check_three_outcomes()
+  check_wrong_way_round()
+  check_catch_all()
+}
