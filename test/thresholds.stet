@@ -92,7 +92,57 @@ fn check_three_outcomes() {
   }
 }
 
+type Listing = lowest_first | highest_first | catch_all_first | two_swapped | evens_first | shuffled
+
+fn Listing.thresholds(self, edit rng: random.Rng) -> List<Int> {
+  var thresholds = lowest_first(1_000).reversed()
+  match self {
+    :lowest_first => thresholds.reverse()
+    :highest_first => {}
+    :catch_all_first => thresholds = catch_all_first(1_000)
+    :two_swapped => thresholds.swap(100, 900)
+    :evens_first => thresholds.sort_by(least => least % 2)
+    :shuffled => rng.shuffle(edit thresholds)
+  }
+
+  thresholds
+}
+
+// Where neighbors have the same outcome, all but the lowest of them can go anywhere.
+type Pattern = alternating | in_pairs | in_fifties | mostly_one | one_of_ten | all_different
+
+fn Pattern.outcome(self, least: Int, edit rng: random.Rng) -> Int {
+  match self {
+    :alternating => least % 2
+    :in_pairs => least / 2 % 2
+    :in_fifties => least / 50 % 2
+    :mostly_one => Int(rng.chance(0.1))
+    :one_of_ten => rng.below(10)
+    :all_different => least
+  }
+}
+
+// The gentler way does the work of both of the others. Each amount may have its own rule's outcome,
+// or that of a rule a little below it, so that some rules have to stay hidden.
+fn check_every_kind() {
+  var rng = random.new(1)
+  for listing in Listing.all {
+    for pattern in Pattern.all {
+      outcomes = List.filled_by(1_000, least => pattern.outcome(least, edit rng))
+      var world = world_of("{listing}, {pattern}", listing.thresholds(edit rng), outcomes)
+      step = 1 + 2 * rng.below(2)
+      for edit example in world.examples {
+        example.input = rng.below(1_000)
+        example.approved = outcomes[example.input / step * step]
+      }
+
+      _ = world.order(:gentler, 5s)
+    }
+  }
+}
+
 fn main() {
+  check_every_kind()
   check_three_outcomes()
   check_wrong_way_round()
   check_catch_all()
