@@ -319,4 +319,4 @@ fn without_holds_among(rules: [Size], holds: [Size]) -> Heap<Size> {
   free
 }
 
-fn is_earlier(a: Size, b: Size) -> Bool { a < b }
+pub fn is_earlier(a: Size, b: Size) -> Bool { a < b }
