@@ -11,11 +11,6 @@
 pub data Constraint { leaders: List<Size>, followers: List<Size> }
   where every at in 1..followers.size { followers[at - 1] < followers[at] }
 
-// A gate has no leader, so it keeps its rule out of the order until it's waived.
-pub fn gate_for(rule: Size) -> Constraint { Constraint { leaders: [], followers: [rule] } }
-
-pub spec fn Constraint.is_gate(self) -> Bool { @leaders.size == 0 and @followers.size == 1 }
-
 // Whether it names only rules that are in the list.
 pub spec fn Constraint.fits(self, rule_count: Int) -> Bool {
   (every rule in @leaders { rule < rule_count }) and every rule in @followers { rule < rule_count }

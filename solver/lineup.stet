@@ -161,7 +161,7 @@ fn Lineup.take_back_from(edit self, rule: Size) -> List<Size> {
 // Places the others that were taken back, until they meet all of the rule's duties or are stuck.
 fn Lineup.place_without(edit self, rule: Size, taken: [Size], duties: [Size]) {
   proved require @is_sound() and @has_or_took_all(taken) and not @order.has(rule)
-  proved require every id in duties { id < @constraints.size }
+  proved require rule < @is_settled.size and every id in duties { id < @constraints.size }
   claim @is_sound() and @has_gone_on_from(old self) and not @order.has(rule)
   claim (every id in duties { @has_met(id) })
     or is_stuck_without(rule, @order, @constraints, @is_settled)
@@ -173,36 +173,46 @@ fn Lineup.place_without(edit self, rule: Size, taken: [Size], duties: [Size]) {
     invariant @knows_holds_except(rule, candidates.items())
     invariant every earlier in 0..done { @has_met(duties[earlier]) }
 
-    while not @is_met(duty) {
+    for position in @order.size..@is_settled.size {
       invariant @is_sound() and @has_gone_on_from(old self) and not @order.has(rule)
-      invariant @knows_holds_except(rule, candidates.items())
+      invariant @knows_holds_except(rule, candidates.items()) and @order.size == position
       invariant every earlier in 0..done { @has_met(duties[earlier]) }
-      decreases (@is_settled.size - @order.size, candidates.size)
 
-      proof pigeonhole_in_range(@order, placed => Int(placed), 0, @is_settled.size)
-      if candidates.is_empty() { return }
-      @try_next(rule, edit candidates)
-      proof pigeonhole_in_range(@order, placed => Int(placed), 0, @is_settled.size)
+      if @is_met(duty) { break }
+      next = @pop_free_rule(rule, edit candidates) else return
+      newly_met = @place(next)
+      @add_those_held_by(newly_met, edit candidates)
     }
+
+    // The order can't have filled up, since the rule isn't in it.
+    proof pigeonhole_in_range(@order + [rule], placed => Int(placed), 0, @is_settled.size)
   }
 }
 
-// Places the earliest candidate if it can. Then each rule that may have been freed is a candidate.
-fn Lineup.try_next(edit self, except: Size, edit candidates: Heap<Size>) {
-  proved require @is_sound() and not @order.has(except)
-  proved require @knows_holds_except(except, candidates.items()) and candidates.size > 0
-  claim @is_sound() and @has_gone_on_from(old self) and not @order.has(except)
-  claim @knows_holds_except(except, candidates.items())
-  claim @order.size > old @order.size
-    or (@order.size == old @order.size and candidates.size < old candidates.size)
+// Takes candidates, earliest first, until it finds one that can be placed.
+fn Lineup.pop_free_rule(edit self, except: Size, edit candidates: Heap<Size>) -> Size? {
+  proved require @is_sound() and @knows_holds_except(except, candidates.items())
+  claim @is_sound()
+  claim if result is some(rule) {
+    rule != except and @can_place(rule) and @knows_holds_except(except, candidates.items() + [rule])
+  } else {
+    is_stuck_without(except, @order, @constraints, @is_settled)
+  }
 
-  next = candidates.pop(is_earlier) else never
-  prove every each in (old candidates).items() { each == next or candidates.items().has(each) }
-  if next == except or not @is_waiting(next) or @find_hold_on(next) { return }
-  newly_met = @place(next)
-  @add_those_held_by(newly_met, edit candidates)
+  while not candidates.is_empty() {
+    invariant @is_sound() and @knows_holds_except(except, candidates.items())
+    decreases candidates.size
+
+    spec before = candidates.items()
+    rule = candidates.pop(is_earlier) else never
+    prove every each in before { each == rule or candidates.items().has(each) }
+    if rule != except and @is_waiting(rule) and not @find_hold_on(rule) { return rule }
+  }
+
+  none
 }
 
+// Makes a candidate of each rule that these constraints were known to hold back.
 fn Lineup.add_those_held_by(self, ids: [Size], edit rules: Heap<Size>) {
   proved require @is_well_formed() and every id in ids { id < @constraints.size }
   claim every rule: Size {
@@ -268,13 +278,7 @@ fn Lineup.place(edit self, rule: Size) -> List<Size> {
     if @has_met(id) { (old self).has_met(id) or result.has(id) }
   }
 
-  prove rule < @led_by.size
-  newly_met = @led_by[rule].filter(id => not @is_met(id))
-  prove every id: Size {
-    newly_met.has(id)
-      == (id < @constraints.size and @constraints[id].leaders.has(rule) and not @has_met(id))
-  }
-
+  newly_met = @unmet_led_by(rule)
   for done, id in newly_met {
     invariant @first_leaders.size == @constraints.size and every other, first in @first_leaders {
       first == if newly_met[..done].has(other) { some(rule) } else { (old @first_leaders)[other] }
@@ -285,6 +289,25 @@ fn Lineup.place(edit self, rule: Size) -> List<Size> {
 
   @push(rule)
   newly_met
+}
+
+fn Lineup.unmet_led_by(self, rule: Size) -> List<Size> {
+  proved require @is_sound() and rule < @is_settled.size
+  claim every id: Size {
+    result.has(id)
+      == (id < @constraints.size and @constraints[id].leaders.has(rule) and not @has_met(id))
+  }
+
+  var unmet = List<Size>()
+  for done, id in @led_by[rule] {
+    invariant every other: Size {
+      unmet.has(other) == (@led_by[rule][..done].has(other) and not @has_met(other))
+    }
+
+    if not @is_met(id) { unmet.push(id) }
+  }
+
+  unmet
 }
 
 fn Lineup.push(edit self, rule: Size) {

@@ -5,7 +5,6 @@
 
 part proofs/placer
 
-import bitset { BitSet }
 import ./constraint {
   Constraint, followers_ascend, is_order, is_placed_or_held, passes_only_held_rules,
 }
@@ -51,13 +50,6 @@ pub fn Placer.new(rule_count: Size, constraints: [Constraint]) -> Placer {
 
 pub fn Placer.is_complete(self) -> Bool { @order.size == @rule_count }
 
-pub fn Placer.has_placed(self, rule: Size) -> Bool {
-  proved require @is_valid() and @is_at_rest() and rule < @rule_count
-  claim result == @order.has(rule)
-
-  @holds[rule] == 0
-}
-
 // Gives up on a constraint, and places the rules that this frees.
 pub fn Placer.waive(edit self, id: Size) {
   proved require @is_valid() and id < @constraints.size
@@ -69,92 +61,6 @@ pub fn Placer.waive(edit self, id: Size) {
 
   @close(id, :waived)
   @place_ready_rules()
-}
-
-// Puts a waived gate back in force. That takes back its rule and all that came after it, and then
-// places those that can do without it. The rules above it aren't visited.
-pub fn Placer.shut_gate(edit self, id: Size) {
-  proved require @is_valid() and @is_at_rest() and id < @constraints.size
-  proved require @constraints[id].is_gate() and @order.has(@constraints[id].followers[0])
-  claim @is_valid() and @is_at_rest()
-  claim @rule_count == (old self).rule_count and identical(@constraints, old @constraints)
-  claim every other in 0..@constraints.size {
-    @is_waived(other) == (other != id and (old self).is_waived(other))
-  }
-
-  rule = @constraints[id].followers[0]
-  position = @order.find_last_where(placed => placed == rule) else never
-  taken = @order.split_off(position)
-  proof start_is_right((old self).order, @order, taken, @constraints)
-  @reopen_those_met_by(taken)
-  @reopen(id)
-  @ready = without_holds_among(taken, @holds)
-  @place_ready_rules()
-}
-
-// Reopens the constraints that have no leader in the order, now that these rules are out of it.
-fn Placer.reopen_those_met_by(edit self, taken: [Size]) {
-  proved require @has_taken_back(taken) and every rule in taken { rule < @rule_count }
-  proved require every id in 0..@constraints.size {
-    if @states[id] == :met {
-      any rule in taken + @order { @constraints[id].leaders.has(rule) }
-    }
-  }
-
-  claim @has_taken_back(taken) and @has_placed_a_leader_where_met() and @has_same_problem(old self)
-  claim @order == old @order
-
-  is_taken = BitSet.of(taken)
-  for done, rule in taken {
-    invariant @has_taken_back(taken) and @has_same_problem(old self)
-    invariant every id in 0..@constraints.size {
-      if @states[id] == :met { (old @states)[id] == :met }
-    }
-
-    invariant every earlier in 0..done {
-      every id in @led_by[taken[earlier]] { @is_rightly_met(id) }
-    }
-
-    spec before = @states
-    for at in 0..@led_by[rule].size {
-      invariant @has_taken_back(taken) and @has_same_problem(old self)
-      invariant every id in 0..@constraints.size {
-        if @states[id] == :met { before[id] == :met }
-      }
-
-      invariant every earlier in 0..at { @is_rightly_met(@led_by[rule][earlier]) }
-
-      id = @led_by[rule][at]
-      if @states[id] != :met { continue }
-      if @constraints[id].leaders.all(leader => is_taken.has(leader) or @holds[leader] > 0) {
-        @reopen(id)
-      }
-    }
-  }
-}
-
-fn Placer.reopen(edit self, id: Size) {
-  proved require @has_right_sizes() and @has_right_holds()
-  proved require id < @constraints.size and @states[id] != :open
-  claim @has_right_sizes() and @has_right_holds()
-  claim @states == (old @states).with_item_at(id, :open)
-  claim every rule in 0..@holds.size {
-    @holds[rule] == (old @holds)[rule] + @constraints[id].followers.count_of(rule)
-  }
-
-  proof followers_ascend(@constraints[id])
-  for at, rule in @constraints[id].followers {
-    invariant @holds.size == old @holds.size
-    invariant every other in 0..@holds.size {
-      @holds[other] == (old @holds)[other] + @constraints[id].followers[..at].count_of(other)
-    }
-
-    prove not @constraints[id].followers[..at].has(rule)
-    proof holds_are_few(rule, @constraints, @states, @constraints.size)
-    @holds[rule] = Size(@holds[rule] + 1)
-  }
-
-  @states[id] = :open
 }
 
 fn Placer.place_ready_rules(edit self) {
@@ -302,21 +208,6 @@ fn without_holds(holds: [Size]) -> Heap<Size> {
   }
 
   rules
-}
-
-fn without_holds_among(rules: [Size], holds: [Size]) -> Heap<Size> {
-  proved require rules.all_distinct(rule => Int(rule)) and every rule in rules { rule < holds.size }
-  claim is_heap(result.items(), (a, b) => a < b)
-  claim every rule: Size {
-    result.items().count_of(rule) == if rules.has(rule) and holds[rule] == 0 { 1 } else { 0 }
-  }
-
-  var free = Heap<Size>()
-  for rule in rules {
-    if holds[rule] == 0 { free.push(rule, is_earlier) }
-  }
-
-  free
 }
 
 pub fn is_earlier(a: Size, b: Size) -> Bool { a < b }

@@ -1,5 +1,3 @@
-import ./constraint { gate_for }
-
 fn placed(rule_count: Size, constraints: [Constraint]) -> List<Size> {
   Placer.new(rule_count, constraints).order
 }
@@ -33,40 +31,4 @@ test "rules that wait for each other are only placed once a constraint is waived
 
   placer.waive(0)
   expect placer.order == [1, 2, 0] and placer.is_complete()
-}
-
-test "shutting a gate takes back its rule, and only those others that can't do without it" {
-  constraints = [
-    gate_for(1),
-    Constraint { leaders: [1], followers: [2] },
-    Constraint { leaders: [1, 4], followers: [3] },
-    Constraint { leaders: [0, 1], followers: [4] },
-  ]
-
-  var placer = Placer.new(5, constraints)
-  placer.waive(0)
-  expect placer.order == [0, 4, 3, 1, 2]
-
-  placer.shut_gate(0)
-  expect placer.order == [0, 4, 3] and placer.has_placed(3) and not placer.has_placed(2)
-}
-
-test "a rule that's taken back waits for another leader, unless that one waits for it" {
-  constraints = [
-    gate_for(0),
-    gate_for(2),
-    Constraint { leaders: [0, 2, 3], followers: [1] },
-    Constraint { leaders: [1], followers: [3] },
-  ]
-
-  var placer = Placer.new(4, constraints)
-  placer.waive(0)
-  placer.waive(1)
-  expect placer.order == [0, 1, 3, 2]
-
-  placer.shut_gate(0)
-  expect placer.order == [2, 1, 3]
-
-  placer.shut_gate(1)
-  expect placer.order == []
 }

@@ -47,16 +47,8 @@ pub proof fn stuck_means_no_order(placer: Placer, order: [Size]) {
   }
 }
 
-// A rule that it has left out is held back by a constraint that's still in force.
-pub proof fn left_out_means_held(placer: Placer, rule: Size) {
-  require placer.is_valid(), placer.is_at_rest(), rule < placer.rule_count
-  claim placer.order.has(rule) or any id, constraint in placer.constraints {
-    not placer.is_waived(id) and constraint.holds_back(rule, placer.order, placer.order.size)
-  }
-}
-
 // In an order that works, each rule is freed by those above it, so a placer gets to all of them.
-pub proof fn has_placed_start_of(placer: Placer, order: [Size], end: Int) {
+proof fn has_placed_start_of(placer: Placer, order: [Size], end: Int) {
   require placer.is_valid(), placer.is_at_rest(), every rule in order { rule < placer.rule_count }
   require placer.allows(order), 0 <= end <= order.size
   claim every at in 0..end { placer.order.has(order[at]) }
@@ -120,37 +112,6 @@ spec fn Placer.has_placed_no_leader_where_open(self) -> Bool {
   }
 }
 
-// These rules have been taken out of the order. It has yet to work out which of them are ready, and
-// may still count a constraint as met by one of them.
-spec fn Placer.has_taken_back(self, taken: [Size]) -> Bool {
-  @has_right_sizes()
-    and is_leader_index(@led_by, @constraints)
-    and @has_right_holds()
-    and (every rule: Size {
-      @order.has(rule) == (rule < @holds.size and @holds[rule] == 0 and not taken.has(rule))
-    })
-    and @has_placed_no_leader_where_open()
-    and @allows(@order)
-}
-
-spec fn Placer.is_rightly_met(self, id: Size) -> Bool {
-  id >= @states.size
-    or id >= @constraints.size
-    or @states[id] != :met
-    or any rule in @order { @constraints[id].leaders.has(rule) }
-}
-
-proof fn start_is_right(order: [Size], start: [Size], rest: [Size], constraints: [Constraint]) {
-  require order == start + rest, order.all_distinct(rule => Int(rule))
-  require passes_only_held_rules(order, constraints)
-  claim passes_only_held_rules(start, constraints)
-  claim start.all_distinct(rule => Int(rule)) and rest.all_distinct(rule => Int(rule))
-  claim every rule: Size { start.has(rule) == (order.has(rule) and not rest.has(rule)) }
-  claim every constraint in constraints {
-    if constraint.is_met_by(order) { constraint.is_met_by(start) }
-  }
-}
-
 // The two have the same rules and constraints, and have waived the same ones.
 spec fn Placer.has_same_problem(self, other: Placer) -> Bool {
   @rule_count == other.rule_count
@@ -168,14 +129,4 @@ spec fn holds_on(rule: Size, constraints: [Constraint], states: [State], end: In
   if end <= 0 or end > constraints.size or end > states.size { return 0 }
   last = if states[end - 1] == :open { constraints[end - 1].followers.count_of(rule) } else { 0 }
   holds_on(rule, constraints, states, end - 1) + last
-}
-
-proof fn holds_are_few(rule: Size, constraints: [Constraint], states: [State], end: Int) {
-  require end >= 0
-  claim holds_on(rule, constraints, states, end) <= end
-
-  if 0 < end <= constraints.size {
-    holds_are_few(rule, constraints, states, end - 1)
-    prove constraints[end - 1].followers.count_of(rule) <= 1
-  }
 }

@@ -2,34 +2,6 @@
 
 part of raiser
 
-// A working order could begin with these rules, and none of them is settled.
-spec fn is_start(start: [Size], constraints: [Constraint], is_settled: [Bool]) -> Bool {
-  (every rule in start { is_unsettled(rule, is_settled) })
-    and every constraint in constraints { constraint.is_met_by(start) }
-}
-
-spec fn is_unsettled(rule: Size, is_settled: [Bool]) -> Bool {
-  rule < is_settled.size and not is_settled[rule]
-}
-
-// However the unsettled rules are placed, the dependent never comes without the rule above it.
-spec fn must_precede(
-  rule: Size,
-  dependent: Size,
-  constraints: [Constraint],
-  is_settled: [Bool],
-) -> Bool {
-  every start: List<Size> {
-    if is_start(start, constraints, is_settled) {
-      every at, placed in start {
-        if placed == dependent {
-          any above in 0..at { start[above] == rule }
-        }
-      }
-    }
-  }
-}
-
 spec fn is_needed(rule: Size, constraints: [Constraint], is_settled: [Bool]) -> Bool {
   any dependent: Size {
     is_unsettled(dependent, is_settled) and must_precede(rule, dependent, constraints, is_settled)
@@ -49,44 +21,8 @@ spec fn lists_unsettled(rules: [Size], is_settled: [Bool]) -> Bool {
   is_ascending(rules) and every rule: Size { rules.has(rule) == is_unsettled(rule, is_settled) }
 }
 
-// These are the constraints, and then a gate for each rule.
-spec fn is_gated(gated: [Constraint], constraints: [Constraint], rule_count: Int) -> Bool {
-  gated.size == constraints.size + rule_count and every id, constraint in gated {
-    if id < constraints.size {
-      identical(constraint, constraints[id])
-    } else {
-      constraint.is_gate() and constraint.followers[0] == id - constraints.size
-    }
-  }
-}
-
-// The placer has waived just the gates of the unsettled rules, and has placed all that it can.
-spec fn admits(placer: Placer, constraints: [Constraint], is_settled: [Bool]) -> Bool {
-  placer.is_valid()
-    and placer.is_at_rest()
-    and placer.rule_count == is_settled.size
-    and is_gated(placer.constraints, constraints, is_settled.size)
-    and every id in 0..placer.constraints.size {
-      placer.is_waived(id) == (id >= constraints.size and not is_settled[id - constraints.size])
-    }
-}
-
 spec fn Raiser.is_valid(self) -> Bool {
-  @has_right_sizes()
-    and admits(@placer, @constraints, @is_settled)
-    and (every rule: Size { @placer.order.has(rule) == is_unsettled(rule, @is_settled) })
-    and @knows_dependents()
-}
-
-spec fn Raiser.has_right_sizes(self) -> Bool {
-  @placer.rule_count == @is_settled.size
-    and @led_by.size == @is_settled.size
-    and (every constraint in @constraints { constraint.fits(@placer.rule_count) })
-    and is_leader_index(@led_by, @constraints)
-}
-
-spec fn Raiser.knows_dependents(self) -> Bool {
-  are_dependents(@dependents, @constraints, @is_settled)
+  @lineup.is_valid() and are_dependents(@dependents, @lineup.constraints, @lineup.is_settled)
 }
 
 spec fn are_dependents(
@@ -109,62 +45,6 @@ spec fn all_depend_on(
 ) -> Bool {
   every dependent in dependents {
     dependent < is_settled.size and must_precede(rule, dependent, constraints, is_settled)
-  }
-}
-
-spec fn relies_on(constraint: Constraint, rule: Size, placed: [Size]) -> Bool {
-  constraint.leaders.has(rule)
-    and every leader in constraint.leaders { leader == rule or not placed.has(leader) }
-}
-
-spec fn strands_any(
-  constraint: Constraint,
-  rule: Size,
-  placed: [Size],
-  is_settled: [Bool],
-) -> Bool {
-  relies_on(constraint, rule, placed)
-    and any follower in constraint.followers { is_unsettled(follower, is_settled) }
-}
-
-spec fn is_stranded(
-  follower: Size,
-  rule: Size,
-  placed: [Size],
-  constraints: [Constraint],
-  is_settled: [Bool],
-) -> Bool {
-  is_unsettled(follower, is_settled) and any constraint in constraints {
-    relies_on(constraint, rule, placed) and constraint.followers.has(follower)
-  }
-}
-
-// It lists only stranded rules, and isn't empty if there are any.
-spec fn lists_stranded(
-  found: [Size],
-  rule: Size,
-  placed: [Size],
-  constraints: [Constraint],
-  is_settled: [Bool],
-) -> Bool {
-  (every follower in found { is_stranded(follower, rule, placed, constraints, is_settled) })
-    and (found.size > 0
-      or every constraint in constraints { not strands_any(constraint, rule, placed, is_settled) })
-}
-
-// Whatever can be placed without this rule has been.
-spec fn has_all_without(
-  rule: Size,
-  placed: [Size],
-  constraints: [Constraint],
-  is_settled: [Bool],
-) -> Bool {
-  every start: List<Size> {
-    if is_start(start, constraints, is_settled) {
-      every at, each in start {
-        placed.has(each) or any above in 0..=at { start[above] == rule }
-      }
-    }
   }
 }
 
@@ -208,12 +88,6 @@ spec fn is_led_from(position: Int, order: [Size], constraints: [Constraint]) -> 
   }
 }
 
-proof fn order_is_start(raiser: Raiser) {
-  require raiser.is_valid()
-  claim is_start(raiser.placer.order, raiser.constraints, raiser.is_settled)
-  claim raiser.placer.order.all_distinct(rule => Int(rule))
-}
-
 proof fn start_has_leaders(
   start: [Size],
   rule: Size,
@@ -234,81 +108,6 @@ proof fn last_is_not_needed(start: [Size], constraints: [Constraint], is_settled
     }
 
   claim not is_needed(start[start.size - 1], constraints, is_settled)
-}
-
-proof fn places_start(
-  placer: Placer,
-  start: [Size],
-  constraints: [Constraint],
-  is_settled: [Bool],
-) {
-  require admits(placer, constraints, is_settled), is_start(start, constraints, is_settled)
-  claim every rule in start { placer.order.has(rule) }
-
-  has_placed_start_of(placer, start, start.size)
-}
-
-proof fn places_no_settled(placer: Placer, constraints: [Constraint], is_settled: [Bool]) {
-  require admits(placer, constraints, is_settled)
-  claim every rule in placer.order { is_unsettled(rule, is_settled) }
-}
-
-proof fn has_all_free_rules(
-  placer: Placer,
-  rule: Size,
-  constraints: [Constraint],
-  is_settled: [Bool],
-) {
-  require rule < is_settled.size, admits(placer, constraints, is_settled.with_item_at(rule, true))
-  claim has_all_without(rule, placer.order, constraints, is_settled)
-
-  prove every start: List<Size> {
-    if is_start(start, constraints, is_settled) {
-      every at, each in start {
-        placer.order.has(each) or any above in 0..=at { start[above] == rule }
-      }
-    }
-  } by {
-    end = start.find_where(each => each == rule) else start.size
-    places_start(placer, start[..end], constraints, is_settled.with_item_at(rule, true))
-  }
-}
-
-proof fn stranded_are_dependents(
-  placed: [Size],
-  rule: Size,
-  found: [Size],
-  constraints: [Constraint],
-  is_settled: [Bool],
-) {
-  require has_all_without(rule, placed, constraints, is_settled)
-  require lists_stranded(found, rule, placed, constraints, is_settled)
-  claim all_depend_on(rule, found, constraints, is_settled)
-  claim if found.size > 0 { is_needed(rule, constraints, is_settled) }
-}
-
-// If the rule strands nobody, each of the others is freed by those that used to be above it.
-proof fn places_the_rest(
-  placer: Placer,
-  rule: Size,
-  start: [Size],
-  end: Int,
-  constraints: [Constraint],
-  is_settled: [Bool],
-) {
-  require rule < is_settled.size, admits(placer, constraints, is_settled.with_item_at(rule, true))
-  require is_start(start, constraints, is_settled), 0 <= end <= start.size
-  require every constraint in constraints {
-    not strands_any(constraint, rule, placer.order, is_settled)
-  }
-
-  claim every at in 0..end { start[at] == rule or placer.order.has(start[at]) }
-
-  if end > 0 {
-    places_the_rest(placer, rule, start, end - 1, constraints, is_settled)
-    next = start[end - 1]
-    left_out_means_held(placer, next)
-  }
 }
 
 proof fn settling_extends(
