@@ -577,3 +577,56 @@ test "a mistake that closes a short circle is reported in no larger a group" (se
 
   world.check_with_hidden_group(group, edit rng)
 }
+
+// Whether one or two of the examples are a contradiction by themselves.
+fn World.has_bad_pair(self) -> Bool {
+  for at, first in @examples {
+    for second in @examples[at..] {
+      if not World { ..self, examples: [first, second] }.is_solvable(:one_at_a_time) { return true }
+    }
+  }
+
+  false
+}
+
+// A few examples that needn't agree at all, and then a circle of three. The solver gives up on the
+// earlier ones first, so the circle is the first contradiction that it finds.
+fn tangled_world(edit rng: random.Rng) -> World {
+  rule_count = Size(rng.between(3, 8))
+  outcome_count = rng.between(2, 4)
+  outcomes = List.filled_by(rule_count, _ => Int(rng.below(outcome_count)))
+  var world = World {
+    rules: rules_with(outcomes + [7, 8, 9]),
+    examples: [],
+    precedences: [],
+    fallback: 0,
+  }
+
+  numbers = List.filled_by(rule_count, at => Size(at))
+  for _ in 0..rng.below(10) {
+    input = rng.sample(numbers, rng.below(min(rule_count, 5) + 1))
+    approved = if input.first() is some(rule) { outcomes[rule] } else { 0 }
+    world.examples.push(Example { input, approved })
+  }
+
+  for at in 0..3 {
+    input = [Size(rule_count + at), Size(rule_count + (at + 1) % 3)]
+    world.examples.push(Example { input, approved: 7 + at })
+  }
+
+  world
+}
+
+// Returns the size of the group.
+fn World.check_for_bad_pair(self) -> Size {
+  expect @check(:one_at_a_time) == :clash
+  :contradiction(found) = @answer(:lower) else panic("expected a contradiction")
+  expect (found.examples.size <= 2) == @has_bad_pair()
+  found.examples.size
+}
+
+test "if two examples contradict each other, the group has two, whatever else is wrong" {
+  var rng = random.new(each(0..4))
+  sizes = List.filled_by(500, _ => tangled_world(edit rng).check_for_bad_pair())
+  for size in 2..=3 { expect sizes.count(each => each == size) >= 50 }
+}
