@@ -228,9 +228,10 @@ pub fn reorder<Condition: Copy, Input, Outcome: Copy + Equal, E>(
   fixed = fixed_constraints(precedences, rules.size)
   var constraints = List<Constraint>()
   for id, example in examples {
-    // An order meets one of these constraints just when it gets that example right.
     invariant constraints.size == id
-      and every done in 0..id { stands_for(constraints[done], trials[done]) }
+
+    // An order meets one of these constraints just when it gets that example right.
+    invariant every done in 0..id { stands_for(constraints[done], trials[done]) }
 
     constraint = constraint_for(example, rules, matches, fallback)
       else return :contradiction(Contradiction { examples: [id], precedences: [] })

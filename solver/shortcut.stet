@@ -13,13 +13,6 @@ pub fn find_shortcut(suspects: [Size], rule_count: Size, constraints: [Constrain
   proved require every constraint in constraints { constraint.fits(rule_count) }
   proved require every id in suspects { id < constraints.size }
 
-  if suspects.size <= 2 { return none }
-  for suspect in suspects {
-    if find_opposite(constraints[suspect], constraints) is some(other) {
-      return BitSet.of([suspect, other])
-    }
-  }
-
   led_by = index_leaders(rule_count, constraints)
   var best: BitSet? = none, limit = suspects.size
   for suspect in suspects {
@@ -29,16 +22,6 @@ pub fn find_shortcut(suspects: [Size], rule_count: Size, constraints: [Constrain
   }
 
   best
-}
-
-// Two constraints conflict if each holds back all of the other's leaders.
-fn find_opposite(constraint: Constraint, constraints: [Constraint]) -> Size? {
-  leaders = BitSet.of(constraint.leaders)
-  followers = BitSet.of(constraint.followers)
-  constraints.find_where(other => {
-    other.leaders.all(rule => followers.has(rule))
-      and other.followers.count(rule => leaders.has(rule)) == constraint.leaders.size
-  })
 }
 
 // A constraint that can't be met until the suspect is. Its cost is how many constraints it takes to

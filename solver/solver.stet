@@ -4,15 +4,18 @@ part proofs/solver
 
 import ./constraint { Constraint, is_order, passes_only_held_rules }
 import ./delays { Delay, are_delays_of, find_delays }
+import ./pairs { find_pair }
 import ./placer { Placer, complete_order_is_right, stuck_means_no_order }
 import ./shortcut { find_shortcut }
 
 // A conflict lists positions in the constraints, in ascending order.
 pub type Solution = order(List<Size>, List<Delay>) | conflict(List<Size>)
 
-// The first `example_count` constraints are those that a conflict should have few of.
+// The first `example_count` constraints are the examples, which a conflict should have few of. The
+// rest are precedences.
 pub fn solve(rule_count: Size, constraints: [Constraint], example_count: Size = 0) -> Solution {
   proved require every constraint in constraints { constraint.fits(rule_count) }
+  proved require example_count <= constraints.size
   claim if result is :order(order, _) {
     order.size == rule_count and order.all(rule => rule < rule_count)
   }
@@ -85,11 +88,15 @@ fn shorten(
   example_count: Size,
 ) -> List<Size> {
   proved require every constraint in constraints { constraint.fits(rule_count) }
+  proved require example_count <= constraints.size
   proved require is_minimal_conflict(conflict, rule_count, constraints, 0)
   claim is_minimal_conflict(result, rule_count, constraints, example_count)
 
   suspects = conflict.filter(id => id < example_count)
-  shortcut = find_shortcut(suspects, rule_count, constraints) else return conflict
+  if suspects.size <= 2 { return conflict }
+  shortcut = find_pair(rule_count, constraints[..example_count])
+    else find_shortcut(suspects, rule_count, constraints)
+    else return conflict
 
   // The other examples are left empty, so that every constraint keeps its position.
   narrowed = List.filled_by(constraints.size, id => {
