@@ -630,3 +630,29 @@ test "if two examples contradict each other, the group has two, whatever else is
   sizes = List.filled_by(500, _ => tangled_world(edit rng).check_for_bad_pair())
   for size in 2..=3 { expect sizes.count(each => each == size) >= 50 }
 }
+
+test "a group also has at most two if one or two examples contradict the precedences" {
+  var rng = random.new(each(0..4)), sizes = List<Size>(), hidden_count = 0
+  for _ in 0..500 {
+    var world = tangled_world(edit rng)
+    had_bad_pair = world.has_bad_pair()
+
+    // The precedences agree with a shuffled order, and leave the circle's rules alone.
+    var order = List.filled_by(world.rules.size - 3, at => Int(at))
+    rng.shuffle(edit order)
+    world.precedences = List.filled_by(rng.below(order.size + 1), _ => {
+      at = rng.below(order.size - 1)
+      Precedence {
+        earlier: order[at],
+        later: order[rng.between(at + 1, min(at + 2, order.size - 1))],
+      }
+    })
+
+    size = world.check_for_bad_pair()
+    sizes.push(size)
+    if size == 2 and not had_bad_pair { hidden_count += 1 }
+  }
+
+  for size in 1..=3 { expect sizes.count(each => each == size) >= 30 }
+  expect hidden_count >= 10
+}
