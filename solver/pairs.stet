@@ -1,14 +1,15 @@
-// Finds one or two examples that conflict, if there are any such.
+// Finds one or two examples that conflict, given the precedences, if there are any such.
 //
-// Until it's met, an example *holds* its followers. It can only be met by a *free* leader, which is
-// one that it doesn't hold. So it conflicts by itself if it has none, and two conflict just when
-// each holds all of the other's.
+// Until it's met, an example *holds* its followers, and every rule that the precedences keep below
+// those. It can only be met by a *free* leader, which is one that it doesn't hold. So it conflicts
+// by itself if it has none, and two conflict just when each holds all of the other's.
 //
 // Comparing every two would be slow. So each example is filed under one of its free leaders, and
 // two are only compared if each holds the leader that the other is filed under.
 
 import bitset { BitSet }
 import ./constraint { Constraint }
+import ./placer { Placer, index_leaders }
 
 // An example, with its position among the distinct ones.
 data Suspect { id: Size, at: Size, free_leaders: List<Size> }
@@ -16,12 +17,13 @@ data Suspect { id: Size, at: Size, free_leaders: List<Size> }
 // The suspects that are filed under one leader.
 data Bucket { leader: Size, suspects: List<Suspect> }
 
-// Returns positions in the examples.
-pub fn find_pair(rule_count: Size, examples: [Constraint]) -> BitSet? {
+// Returns positions in the examples. Each precedence has one leader, and they can all be honored.
+pub fn find_pair(rule_count: Size, examples: [Constraint], precedences: [Constraint]) -> BitSet? {
   proved require every example in examples { example.fits(rule_count) }
+  proved require every precedence in precedences { precedence.fits(rule_count) }
 
   ids = distinct_demands(examples)
-  holders = find_holders(ids.map(id => [id].list()), rule_count, examples)
+  holders = find_holders(ids.map(id => [id].list()), rule_count, examples, precedences)
   holder_counts = holders.map(each => each.count())
   var buckets = List.filled_by(rule_count, leader => Bucket { leader, suspects: [] })
   for at, id in ids {
@@ -37,7 +39,7 @@ pub fn find_pair(rule_count: Size, examples: [Constraint]) -> BitSet? {
 
   buckets.retain(bucket => not bucket.suspects.is_empty())
   bucket_ids = buckets.map(bucket => bucket.suspects.map(suspect => suspect.id))
-  bucket_holders = find_holders(bucket_ids, rule_count, examples)
+  bucket_holders = find_holders(bucket_ids, rule_count, examples, precedences)
   for at, bucket in buckets {
     for other_at in 0..at {
       other = buckets[other_at]
@@ -66,8 +68,14 @@ fn distinct_demands(examples: [Constraint]) -> List<Size> {
 }
 
 // For each rule, the positions of the groups in which some example holds it.
-fn find_holders(groups: [List<Size>], rule_count: Size, examples: [Constraint]) -> List<BitSet> {
+fn find_holders(
+  groups: [List<Size>],
+  rule_count: Size,
+  examples: [Constraint],
+  precedences: [Constraint],
+) -> List<BitSet> {
   proved require every example in examples { example.fits(rule_count) }
+  proved require every precedence in precedences { precedence.fits(rule_count) }
   proved require every group in groups {
     every id in group { id < examples.size }
   }
@@ -78,6 +86,15 @@ fn find_holders(groups: [List<Size>], rule_count: Size, examples: [Constraint]) 
   for at, group in groups {
     for id in group {
       for rule in examples[id].followers { holders[rule].add(at) }
+    }
+  }
+
+  // In this order, a rule has all of its holders by the time that it passes them on.
+  led_by = index_leaders(rule_count, precedences)
+  for rule in Placer.new(rule_count, precedences).order {
+    passed_on = copy holders[rule]
+    for id in led_by[rule] {
+      for later in precedences[id].followers { holders[later].add_all(passed_on) }
     }
   }
 

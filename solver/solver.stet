@@ -94,7 +94,7 @@ fn shorten(
 
   suspects = conflict.filter(id => id < example_count)
   if suspects.size <= 2 { return conflict }
-  shortcut = find_pair(rule_count, constraints[..example_count])
+  shortcut = find_pair(rule_count, constraints[..example_count], constraints[example_count..])
     else find_shortcut(suspects, rule_count, constraints)
     else return conflict
 

@@ -633,7 +633,7 @@ test "if two examples contradict each other, the group has two, whatever else is
 
 test "a group also has at most two if one or two examples contradict the precedences" {
   var rng = random.new(each(0..4)), sizes = List<Size>(), hidden_count = 0
-  for _ in 0..500 {
+  for _ in 0..1_500 {
     var world = tangled_world(edit rng)
     had_bad_pair = world.has_bad_pair()
 
