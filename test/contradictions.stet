@@ -59,7 +59,26 @@ fn buried_pair(edit rng: random.Rng) -> World {
   World { name: "a pair among other mistakes", rules: shuffled_rules(outcomes, edit rng), examples }
 }
 
+// The first 2,000 examples go round all of the rules. Each of the others repeats a step of that,
+// with some more rules that would get it right.
+fn long_circle(extra_count: Size, edit rng: random.Rng) -> World {
+  examples = List.filled_by(20_000, id => {
+    step = if id < 2_000 { id } else { rng.below(1_999) }
+    var input: List<i32> = [i32(step), i32((step + 1) % 2_000)]
+    if id >= 2_000 {
+      for _ in 0..extra_count { input.push(i32(2 * rng.below(1_000) + step % 2)) }
+    }
+
+    Example<List<i32>, Int> { input, approved: step % 2 }
+  })
+
+  rules = shuffled_rules(List.filled_by(2_000, number => number % 2), edit rng)
+  World { name: "a circle of 2,000, with up to {2 + extra_count} matches", rules, examples }
+}
+
 fn main() {
   var rng = random.new(1)
   for _ in 0..4 { buried_pair(edit rng).check(2) }
+
+  long_circle(1, edit rng).check(2_000)
 }
