@@ -76,9 +76,55 @@ fn long_circle(extra_count: Size, edit rng: random.Rng) -> World {
   World { name: "a circle of 2,000, with up to {2 + extra_count} matches", rules, examples }
 }
 
+// Every other step of the circle is a precedence, in place of the examples that had it.
+fn World.fix_odd_steps(edit self) {
+  var positions = List.filled(@rules.size, 0)
+  for at, rule in @rules { positions[rule.condition] = at }
+
+  @name += " and 1,000 precedences"
+  @examples.retain(example => example.approved == 0)
+  @precedences = List.filled_by(1_000, at => Precedence {
+    earlier: positions[2 * at + 1],
+    later: positions[(2 * at + 2) % 2_000],
+  })
+}
+
+// No two examples clash, so all of them are searched for a pair, and the last three are the group.
+// The precedences fix the whole order of the other rules, so each example holds back most of them.
+fn circle_of_three(rule_count: Size, example_count: Size, edit rng: random.Rng) -> World {
+  outcomes = List.filled_by(rule_count + 3, number => if number < 3 { number } else { number % 2 })
+  var examples = List.filled_by(example_count, _ => {
+    input = List.filled_by(4, _ => i32(3 + rng.below(rule_count))).sorted()
+    Example { approved: outcomes[input[0]], input }
+  })
+
+  for step in 0..3 {
+    examples.push(Example { input: [i32(step), i32((step + 1) % 3)], approved: step })
+  }
+
+  World {
+    name: "a circle of three, among {rule_count} rules and {example_count} examples",
+    rules: List.filled_by(outcomes.size, at => Rule { condition: i32(at), outcome: outcomes[at] }),
+    examples,
+    precedences: List.filled_by(rule_count - 1, at => Precedence {
+      earlier: 3 + at,
+      later: 4 + at,
+    }),
+  }
+}
+
 fn main() {
   var rng = random.new(1)
   for _ in 0..4 { buried_pair(edit rng).check(2) }
 
-  long_circle(1, edit rng).check(2_000)
+  for extra_count in [Size(1), 0, 3, 6] {
+    var world = long_circle(extra_count, edit rng)
+    world.check(2_000)
+    rng.shuffle(edit world.examples)
+    world.fix_odd_steps()
+    world.check(1_000)
+  }
+
+  circle_of_three(2_000, 20_000, edit rng).check(3)
+  circle_of_three(20, 300_000, edit rng).check(3)
 }
