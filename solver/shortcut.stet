@@ -13,10 +13,13 @@ pub fn find_shortcut(suspects: [Size], rule_count: Size, constraints: [Constrain
   proved require every constraint in constraints { constraint.fits(rule_count) }
   proved require every id in suspects { id < constraints.size }
 
-  led_by = index_leaders(rule_count, constraints)
+  leader_counts = constraints.map(constraint => Size(constraint.leaders.size))
+
+  // Those with the fewest leaders tend to be cheapest, and seeing them first rules out the others.
+  led_by = index_leaders(rule_count, constraints).map(ids => ids.sorted_by(id => leader_counts[id]))
   var best: BitSet? = none, limit = suspects.size
   for suspect in suspects {
-    circle = find_circle(suspect, limit, led_by, constraints) else continue
+    circle = find_circle(suspect, limit, copy leader_counts, led_by, constraints) else continue
     limit = circle.count()
     best = circle
   }
@@ -29,14 +32,16 @@ pub fn find_shortcut(suspects: [Size], rule_count: Size, constraints: [Constrain
 data Waiter { id: Size, cost: Size }
 
 // Follows what waits for the suspect, cheapest first, until that includes the suspect itself. Gives
-// up if that would take `limit` constraints.
+// up if that would take `limit` constraints. `free_counts` is how many of each constraint's leaders
+// aren't held back, which at first is all of them.
 fn find_circle(
   suspect: Size,
   limit: Size,
+  take free_counts: List<Size>,
   led_by: [List<Size>],
   constraints: [Constraint],
 ) -> BitSet? {
-  proved require suspect < constraints.size
+  proved require suspect < constraints.size and free_counts.size == constraints.size
   proved require every constraint in constraints { constraint.fits(led_by.size) }
   proved require every ids in led_by {
     every id in ids { id < constraints.size }
@@ -45,11 +50,12 @@ fn find_circle(
   // For each rule, the first waiter to hold it back.
   var holders = List<Waiter?>.filled(led_by.size, none)
 
-  // For each constraint, the first of its leaders that isn't held back.
-  var first_free = List.filled(constraints.size, Size(0))
+  // For each rule, the cost of the cheapest waiter so far that would hold it back.
+  var least_costs = List.filled(led_by.size, limit)
   var waiters = Heap.of([Waiter { id: suspect, cost: 0 }], is_cheaper), visited = List<Size>()
   for _ in 0..constraints.size {
-    invariant holders.size == led_by.size and first_free.size == constraints.size
+    invariant holders.size == led_by.size and free_counts.size == constraints.size
+    invariant least_costs.size == led_by.size
     invariant every each in waiters.items() { each.id < constraints.size }
     invariant every id in visited { id < constraints.size }
 
@@ -63,12 +69,21 @@ fn find_circle(
       for id in led_by[rule] {
         invariant every each in waiters.items() { each.id < constraints.size }
 
-        leaders = constraints[id].leaders
-        first_free[id] = skip_held(leaders, first_free[id], holders)
-        if first_free[id] < leaders.size { continue }
+        if free_counts[id] > 1 {
+          free_counts[id] -= 1
+          continue
+        }
 
-        cost = cost_of(leaders, holders, limit) else continue
+        // It would cost more than this waiter, so it's usually too late to be of any use.
+        followers = constraints[id].followers
+        if id != suspect and followers.all(each => least_costs[each] <= waiter.cost + 1) {
+          continue
+        }
+
+        cost = cost_of(constraints[id].leaders, holders, limit) else continue
         if id == suspect { return trace_back(suspect, visited, holders, constraints) }
+        for each in followers { least_costs[each] = min(least_costs[each], cost) }
+
         waiters.push(Waiter { id, cost }, is_cheaper)
       }
     }
@@ -78,16 +93,6 @@ fn find_circle(
 }
 
 fn is_cheaper(a: Waiter, b: Waiter) -> Bool { a.cost < b.cost }
-
-fn skip_held(leaders: [Size], from: Size, holders: [Waiter?]) -> Size {
-  proved require every rule in leaders { rule < holders.size }
-
-  for at in from..leaders.size {
-    if holders[leaders[at]] is none { return at }
-  }
-
-  leaders.size
-}
 
 // The cost of a constraint whose leaders are all held back, if that's under the limit.
 fn cost_of(leaders: [Size], holders: [Waiter?], limit: Size) -> Size? {
