@@ -84,6 +84,7 @@ pub data Orphan { input: Size, old_rule: Size }
 
 pub data Contradiction {
   // No order that honors the precedences gets all of these right. Without any one, some order does.
+  // There are at most two, if any group that small is a contradiction.
   examples: List<Size>,
   // The precedences that these examples clash with. It's empty if they'd clash under none at all.
   precedences: List<Size>,

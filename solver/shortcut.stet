@@ -1,8 +1,8 @@
 // Looks for a smaller conflict than one that's been found.
 //
-// A conflict with nothing to spare can still go a long way round. But whatever mistake caused it is
-// among its members, so this tries each of them for a shorter way. It may miss one, since finding
-// the smallest conflict is NP-hard. What it finds is only a proposal, which the solver checks.
+// A conflict with nothing to spare can still go a long way round. But some mistake is among its
+// members, so this tries each of them for a shorter way. It may miss one, since finding the
+// smallest conflict is NP-hard. What it finds is only a proposal, which the solver checks.
 
 import bitset { BitSet }
 import ./constraint { Constraint }
