@@ -20,7 +20,6 @@ pub fn find_delays(order: [Size], constraints: [Constraint]) -> List<Delay> {
   var delays =
     List.filled_by(order.size, rule => Delay { rule, position: positions[rule], held_by: [] })
   for id, constraint in constraints {
-    invariant delays.size == order.size
     invariant every rule, delay in delays {
       delay.rule == rule
         and delay.position == positions[rule]
@@ -31,7 +30,6 @@ pub fn find_delays(order: [Size], constraints: [Constraint]) -> List<Delay> {
 
     // It's met, so its followers have a leader.
     prove constraint.followers.has(order[positions[constraint.followers[0]]])
-    prove constraint.leaders.size > 0
     met_at = constraint.leaders.map(rule => positions[rule]).min() else never
 
     prove every rule in constraint.followers {
@@ -40,7 +38,6 @@ pub fn find_delays(order: [Size], constraints: [Constraint]) -> List<Delay> {
 
     proof followers_ascend(constraint)
     for at, rule in constraint.followers {
-      invariant delays.size == order.size
       invariant every other, delay in delays {
         delay.rule == other
           and delay.position == positions[other]

@@ -78,10 +78,6 @@ pub fn Lineup.try_to_settle(edit self, rule: Size) -> List<Size> {
     prove every id in duties { @has_met(id) }
     @is_settled[rule] = true
   } else {
-    prove every id in duties {
-      if relies_on(@constraints[id], rule, @order) { not @has_met(id) }
-    }
-
     prove is_unsettled(stranded[0], @is_settled) and any id in duties { not @has_met(id) }
     proof stranded_are_dependents(@order, rule, stranded, @constraints, @is_settled)
   }
@@ -118,19 +114,7 @@ fn Lineup.stranded_without(self, rule: Size, duties: [Size]) -> List<Size> {
   }
 
   var found = List<Size>()
-  for done, id in duties {
-    invariant every each in found {
-      is_unsettled(each, @is_settled) and any other in duties {
-        @constraints[other].followers.has(each) and relies_on(@constraints[other], rule, @order)
-      }
-    }
-
-    invariant if found.size == 0 {
-      every earlier in 0..done {
-        not (@is_live(duties[earlier]) and relies_on(@constraints[duties[earlier]], rule, @order))
-      }
-    }
-
+  for id in duties {
     if @constraints[id].leaders.any(other => other != rule and @is_placed[other]) { continue }
     found.append(@constraints[id].followers.filter(follower => not @is_settled[follower]))
   }
@@ -146,13 +130,7 @@ fn Lineup.take_back_from(edit self, rule: Size) -> List<Size> {
 
   position = @order.find_last_where(placed => placed == rule) else never
   taken = @order.split_off(position)
-  for done, each in taken {
-    invariant @is_placed.size == @is_settled.size and every other, is_placed in @is_placed {
-      is_placed == ((old @is_placed)[other] and not taken[..done].has(other))
-    }
-
-    @is_placed[each] = false
-  }
+  for each in taken { @is_placed[each] = false }
 
   proof splitting_is_sound(old self, self, taken)
   taken
@@ -168,15 +146,12 @@ fn Lineup.place_without(edit self, rule: Size, taken: [Size], duties: [Size]) {
 
   // Placing the earliest first leaves the latest near the end, where they're cheapest to try.
   var candidates = Heap.of(copy taken, is_earlier)
-  for done, duty in duties {
-    invariant @is_sound() and @has_gone_on_from(old self) and not @order.has(rule)
+  for duty in duties {
     invariant @knows_holds_except(rule, candidates.items())
-    invariant every earlier in 0..done { @has_met(duties[earlier]) }
 
     for position in @order.size..@is_settled.size {
       invariant @is_sound() and @has_gone_on_from(old self) and not @order.has(rule)
       invariant @knows_holds_except(rule, candidates.items()) and @order.size == position
-      invariant every earlier in 0..done { @has_met(duties[earlier]) }
 
       if @is_met(duty) { break }
       next = @pop_free_rule(rule, edit candidates) else return
@@ -203,9 +178,7 @@ fn Lineup.pop_free_rule(edit self, except: Size, edit candidates: Heap<Size>) ->
     invariant @is_sound() and @knows_holds_except(except, candidates.items())
     decreases candidates.size
 
-    spec before = candidates.items()
     rule = candidates.pop(is_earlier) else never
-    prove every each in before { each == rule or candidates.items().has(each) }
     if rule != except and @is_waiting(rule) and not @find_hold_on(rule) { return rule }
   }
 
@@ -219,12 +192,7 @@ fn Lineup.add_those_held_by(self, ids: [Size], edit rules: Heap<Size>) {
     rules.items().has(rule) == ((old rules).items().has(rule) or @was_held_by_any(rule, ids))
   }
 
-  for done, id in ids {
-    invariant every rule: Size {
-      rules.items().has(rule)
-        == ((old rules).items().has(rule) or @was_held_by_any(rule, ids[..done]))
-    }
-
+  for id in ids {
     spec before = rules.items()
     for at, follower in @constraints[id].followers {
       invariant every rule: Size {

@@ -28,8 +28,6 @@ pub fn raise(rule_count: Size, constraints: [Constraint]) -> List<Size> {
   var unsettled = List.filled_by(rule_count, rule => Size(rule))
   var order = List.filled(rule_count, Size(0))
   for position in reverse 0..rule_count {
-    invariant unsettled.size == position and lists_unsettled(unsettled, raiser.lineup.is_settled)
-
     // From here down, the order is final, and no solution ends in later rules.
     invariant is_settled_from(position, order, raiser.lineup.is_settled, constraints)
 

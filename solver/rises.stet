@@ -26,7 +26,6 @@ pub fn find_rises(order: [Size], constraints: [Constraint]) -> List<Delay> {
 
     // Only its first leader can be needed, and only if no other is above its first follower.
     due_at = constraint.followers.map(rule => positions[rule]).min() else continue
-    prove constraint.followers.has(order[due_at]) and constraint.leaders.size > 0
     leader = constraint.leaders.min_by(rule => positions[rule]) else never
     is_alone = constraint.leaders.all(rule => rule == leader or positions[rule] >= due_at)
     prove is_alone

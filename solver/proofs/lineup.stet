@@ -201,7 +201,6 @@ proof fn has_all_above(
 
   if end > 0 {
     has_all_above(rule, start, end - 1, placed, constraints, is_settled)
-    prove is_free(start[end - 1], placed, constraints)
   }
 }
 
