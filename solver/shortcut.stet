@@ -14,9 +14,13 @@ pub fn find_shortcut(suspects: [Size], rule_count: Size, constraints: [Constrain
   proved require every id in suspects { id < constraints.size }
 
   leader_counts = constraints.map(constraint => Size(constraint.leaders.size))
+  var is_skipped = find_redundant(constraints)
+  for suspect in suspects { is_skipped[suspect] = false }
 
   // Those with the fewest leaders tend to be cheapest, and seeing them first rules out the others.
-  led_by = index_leaders(rule_count, constraints).map(ids => ids.sorted_by(id => leader_counts[id]))
+  led_by = index_leaders(rule_count, constraints)
+    .map(ids => ids.filter(id => not is_skipped[id]).sorted_by(id => leader_counts[id]))
+
   var best: BitSet? = none, limit = suspects.size
   for suspect in suspects {
     circle = find_circle(suspect, limit, copy leader_counts, led_by, constraints) else continue
@@ -25,6 +29,26 @@ pub fn find_shortcut(suspects: [Size], rule_count: Size, constraints: [Constrain
   }
 
   best
+}
+
+// For each constraint, whether one of its several leaders has to come before the same followers
+// anyway. The constraint that says so is always reached first and costs no more, so skipping this
+// one changes no proposal.
+fn find_redundant(constraints: [Constraint]) -> List<Bool> {
+  claim result.size == constraints.size
+
+  var only_leaders = Map<[Size], Set<Size>>()
+  for constraint in constraints {
+    if constraint.leaders is [leader] {
+      only_leaders.get_or_insert(constraint.followers, Set()).add(leader)
+    }
+  }
+
+  constraints.map(constraint => {
+    constraint.leaders.size > 1
+      and only_leaders.get(constraint.followers) is some(needed)
+      and constraint.leaders.any(leader => needed.has(leader))
+  })
 }
 
 // A constraint that can't be met until the suspect is. Its cost is how many constraints it takes to
