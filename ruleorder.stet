@@ -13,7 +13,8 @@ part definitions, proofs/ruleorder, proofs/raising, proofs/past, proofs/outcomes
 import ./solver/constraint {
   Constraint, has_no_repeat, is_ascending, is_order, is_solution, passes_only_held_rules,
 }
-import ./solver/delays { Delay, are_delays_of, find_positions, turn_of }
+import ./solver/delays { Delay, are_delays_of, turn_of }
+import ./solver/index { find_positions }
 import ./solver/raiser { is_later_from, keeps_latest_lowest, raise }
 import ./solver/rises { are_rises_of, find_rises, last_turn_of, lists_needs, needs }
 import ./solver/solver

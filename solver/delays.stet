@@ -1,6 +1,7 @@
 // Explains an order that the solver found: which rules it passed over, and why.
 
-import ./constraint { Constraint, followers_ascend, has_no_repeat, is_ascending, is_order }
+import ./constraint { Constraint, followers_ascend, is_ascending, is_order }
+import ./index { find_positions }
 
 // A rule that was passed over, where it ended up, and the constraints that were holding it back
 // when its turn came.
@@ -56,20 +57,6 @@ pub fn find_delays(order: [Size], constraints: [Constraint]) -> List<Delay> {
 
   delays.retain(delay => delay.position > turns[delay.rule])
   delays
-}
-
-// For each rule, where it is in the order.
-pub fn find_positions(order: [Size]) -> List<Size> {
-  proved require is_order(order, order.size)
-  claim result.size == order.size
-  claim every position, rule in order { result[rule] == position }
-  claim every rule, position in result { position < order.size and order[position] == rule }
-
-  proof has_no_repeat(order, order.size)
-  var positions = List.filled(order.size, Size(0))
-  for position, rule in order { positions[rule] = position }
-
-  positions
 }
 
 fn find_turns(order: [Size]) -> List<Size> {

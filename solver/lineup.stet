@@ -8,7 +8,8 @@
 part proofs/lineup
 
 import ./constraint { Constraint, has_no_repeat, is_solution }
-import ./placer { index_leaders, is_earlier, is_leader_index }
+import ./earliest { is_earlier }
+import ./index { index_by, is_index_by }
 
 pub type Lineup {
   pub readonly constraints: [Constraint],
@@ -34,8 +35,8 @@ pub fn Lineup.new(order: [Size], constraints: [Constraint]) -> Lineup {
 
   var lineup = Lineup {
     constraints,
-    led_by: index_leaders(order.size, constraints),
-    followed_by: index_followers(order.size, constraints),
+    led_by: index_by(:leader, order.size, constraints),
+    followed_by: index_by(:follower, order.size, constraints),
     order: [],
     is_settled: List.filled(order.size, false),
     is_placed: List.filled(order.size, false),
@@ -303,30 +304,4 @@ fn Lineup.is_waiting(self, rule: Size) -> Bool {
   proved require @is_sound() and rule < @is_settled.size
 
   not @is_placed[rule] and not @is_settled[rule]
-}
-
-// For each rule, the constraints that it's a follower of, in ascending order.
-fn index_followers(rule_count: Size, constraints: [Constraint]) -> List<List<Size>> {
-  proved require every constraint in constraints { constraint.fits(rule_count) }
-  claim result.size == rule_count and is_follower_index(result, constraints)
-
-  var followed_by = List.filled(rule_count, List<Size>())
-  for id, constraint in constraints {
-    spec before = followed_by
-    for at, rule in constraint.followers {
-      invariant every follower: Size {
-        every other: Size {
-          if follower < rule_count {
-            followed_by[follower].has(other)
-              == (before[follower].has(other)
-                or (other == id and constraint.followers[..at].has(follower)))
-          }
-        }
-      }
-
-      followed_by[rule].push(id)
-    }
-  }
-
-  followed_by
 }

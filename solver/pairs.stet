@@ -9,7 +9,8 @@
 
 import bitset { BitSet }
 import ./constraint { Constraint }
-import ./placer { Placer, index_leaders }
+import ./index { index_by }
+import ./placer { Placer }
 
 // An example, with its position among the distinct ones.
 data Suspect { id: Size, at: Size, free_leaders: List<Size> }
@@ -90,7 +91,7 @@ fn find_holders(
   }
 
   // In this order, a rule has all of its holders by the time that it passes them on.
-  led_by = index_leaders(rule_count, precedences)
+  led_by = index_by(:leader, rule_count, precedences)
   for rule in Placer.new(rule_count, precedences).order {
     passed_on = copy holders[rule]
     for id in led_by[rule] {

@@ -8,6 +8,8 @@ part proofs/placer
 import ./constraint {
   Constraint, followers_ascend, is_order, is_placed_or_held, passes_only_held_rules,
 }
+import ./earliest { earliest_is_first, is_earlier, is_heap_of_earliest }
+import ./index { index_by, is_index_by }
 
 // A constraint is met once one of its leaders is placed.
 type State = open | met | waived
@@ -38,7 +40,7 @@ pub fn Placer.new(rule_count: Size, constraints: [Constraint]) -> Placer {
     rule_count,
     constraints,
     states: List.filled(constraints.size, State.open),
-    led_by: Frozen.of(index_leaders(rule_count, constraints)),
+    led_by: Frozen.of(index_by(:leader, rule_count, constraints)),
     ready: without_holds(holds),
     holds,
     order: [],
@@ -124,10 +126,7 @@ fn Placer.release_followers(edit self, id: Size) {
     @holds[rule] == (old @holds)[rule] - @constraints[id].followers.count_of(rule)
   }
 
-  claim if is_heap((old @ready).items(), (a, b) => a < b) {
-    is_heap(@ready.items(), (a, b) => a < b)
-  }
-
+  claim if is_heap_of_earliest((old @ready).items()) { is_heap_of_earliest(@ready.items()) }
   claim every rule: Size {
     is_freed = rule < @holds.size and @holds[rule] <= 0 < (old @holds)[rule]
     @ready.items().count_of(rule)
@@ -170,34 +169,8 @@ fn count_holds(rule_count: Size, constraints: [Constraint]) -> List<Size> {
   holds
 }
 
-// For each rule, the constraints that it's a leader of.
-pub fn index_leaders(rule_count: Size, constraints: [Constraint]) -> List<List<Size>> {
-  proved require every constraint in constraints { constraint.fits(rule_count) }
-  claim result.size == rule_count and is_leader_index(result, constraints)
-
-  var led_by = List.filled(rule_count, List<Size>())
-  for id, constraint in constraints {
-    spec before = led_by
-    for at, rule in constraint.leaders {
-      invariant every leader: Size {
-        every other: Size {
-          if leader < rule_count {
-            led_by[leader].has(other)
-              == (before[leader].has(other)
-                or (other == id and constraint.leaders[..at].has(leader)))
-          }
-        }
-      }
-
-      led_by[rule].push(id)
-    }
-  }
-
-  led_by
-}
-
 fn without_holds(holds: [Size]) -> Heap<Size> {
-  claim is_heap(result.items(), (a, b) => a < b)
+  claim is_heap_of_earliest(result.items())
   claim every rule: Size {
     result.items().count_of(rule) == if rule < holds.size and holds[rule] == 0 { 1 } else { 0 }
   }
@@ -209,5 +182,3 @@ fn without_holds(holds: [Size]) -> Heap<Size> {
 
   rules
 }
-
-pub fn is_earlier(a: Size, b: Size) -> Bool { a < b }

@@ -4,7 +4,8 @@
 part proofs/rises
 
 import ./constraint { Constraint, is_ascending, is_order, is_solution }
-import ./delays { Delay, find_positions }
+import ./delays { Delay }
+import ./index { find_positions }
 
 // Returns the delays, in the rules' current order.
 pub fn find_rises(order: [Size], constraints: [Constraint]) -> List<Delay> {

@@ -6,7 +6,7 @@
 
 import bitset { BitSet }
 import ./constraint { Constraint }
-import ./placer { index_leaders }
+import ./index { index_by }
 
 // Proposes some constraints that conflict, if it finds fewer than there are suspects.
 pub fn find_shortcut(suspects: [Size], rule_count: Size, constraints: [Constraint]) -> BitSet? {
@@ -18,7 +18,7 @@ pub fn find_shortcut(suspects: [Size], rule_count: Size, constraints: [Constrain
   for suspect in suspects { is_skipped[suspect] = false }
 
   // Those with the fewest leaders tend to be cheapest, and seeing them first rules out the others.
-  led_by = index_leaders(rule_count, constraints)
+  led_by = index_by(:leader, rule_count, constraints)
     .map(ids => ids.filter(id => not is_skipped[id]).sorted_by(id => leader_counts[id]))
 
   var best: BitSet? = none, limit = suspects.size

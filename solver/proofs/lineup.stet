@@ -55,21 +55,11 @@ spec fn Lineup.is_well_formed(self) -> Bool {
     and @held_by.size == @is_settled.size
     and @first_leaders.size == @constraints.size
     and (every constraint in @constraints { constraint.fits(@is_settled.size) })
-    and is_leader_index(@led_by, @constraints)
-    and is_follower_index(@followed_by, @constraints)
+    and is_index_by(:leader, @led_by, @constraints)
+    and is_index_by(:follower, @followed_by, @constraints)
     and every id, first in @first_leaders {
       if first is some(leader) { @constraints[id].leaders.has(leader) }
     }
-}
-
-spec fn is_follower_index(followed_by: [List<Size>], constraints: [Constraint]) -> Bool {
-  every rule: Size {
-    every id: Size {
-      if rule < followed_by.size {
-        followed_by[rule].has(id) == (id < constraints.size and constraints[id].followers.has(rule))
-      }
-    }
-  }
 }
 
 // The constraint still has a follower to lead.

@@ -18,7 +18,7 @@ pub spec fn Placer.is_stuck(self) -> Bool { @is_at_rest() and @order.size != @ru
 
 pub spec fn Placer.is_valid(self) -> Bool {
   @has_right_sizes()
-    and is_leader_index(@led_by, @constraints)
+    and is_index_by(:leader, @led_by, @constraints)
     and @has_right_holds()
     and @has_right_ready_rules()
     and @order.all_distinct(rule => Int(rule))
@@ -61,7 +61,7 @@ proof fn earlier_rules_are_held(placer: Placer, first_ready: Size) {
   claim passes_only_held_rules(placer.order + [first_ready], placer.constraints)
 
   // No earlier rule is ready, so each is placed or held back.
-  heap_root_is_minimum(placer.ready.items(), (a, b) => a < b)
+  earliest_is_first(placer.ready.items())
 }
 
 spec fn Placer.has_right_sizes(self) -> Bool {
@@ -71,16 +71,6 @@ spec fn Placer.has_right_sizes(self) -> Bool {
     and every constraint in @constraints { constraint.fits(@holds.size) }
 }
 
-pub spec fn is_leader_index(led_by: [List<Size>], constraints: [Constraint]) -> Bool {
-  every rule: Size {
-    every id: Size {
-      if rule < led_by.size {
-        led_by[rule].has(id) == (id < constraints.size and constraints[id].leaders.has(rule))
-      }
-    }
-  }
-}
-
 spec fn Placer.has_right_holds(self) -> Bool {
   every rule in 0..@holds.size {
     @holds[rule] == holds_on(rule, @constraints, @states, @constraints.size)
@@ -88,7 +78,7 @@ spec fn Placer.has_right_holds(self) -> Bool {
 }
 
 spec fn Placer.has_right_ready_rules(self) -> Bool {
-  is_heap(@ready.items(), (a, b) => a < b)
+  is_heap_of_earliest(@ready.items())
     and (every rule in @order { rule < @holds.size and @holds[rule] == 0 })
     and every rule: Size {
       is_ready = rule < @holds.size and @holds[rule] == 0 and not @order.has(rule)
