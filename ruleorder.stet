@@ -13,10 +13,11 @@ part definitions, proofs/ruleorder, proofs/raising, proofs/past, proofs/outcomes
 import ./solver/constraint {
   Constraint, has_no_repeat, is_ascending, is_order, is_solution, passes_only_held_rules,
 }
-import ./solver/delays { Delay, are_delays_of, turn_of }
+import ./solver/delays { are_delays_of, first_turn_of, lists_holds }
 import ./solver/index { find_positions }
 import ./solver/raiser { is_later_from, keeps_latest_lowest, raise }
 import ./solver/rises { are_rises_of, find_rises, last_turn_of, lists_needs, needs }
+import ./solver/shift { Shift }
 import ./solver/solver
 
 // The first rule whose condition matches an input decides that input's outcome.
@@ -389,7 +390,7 @@ fn disturbance<Condition, Outcome>(found: Ordering<Condition, Outcome>) -> (Size
 fn ordering_for<Condition: Copy, Outcome: Copy + Equal>(
   way: Direction,
   take order: List<Size>,
-  delays: [Delay],
+  shifts: [Shift],
   rules: [Rule<Condition, Outcome>],
   example_count: Size,
   matched: [List<Size>],
@@ -402,12 +403,12 @@ fn ordering_for<Condition: Copy, Outcome: Copy + Equal>(
   require matched.all(matching => matching.all(rule => rule < rules.size))
   claim result.way == way and result.order == old order
   claim identical(result.rules, result.order.map(rule => rules[rule]))
-  claim result.moves.size == delays.size
-    and every at, move in result.moves { is_move_for(move, delays[at], example_count) }
+  claim result.moves.size == shifts.size
+    and every at, move in result.moves { is_move_for(move, shifts[at], example_count) }
   claim lists_changes(result.changes, result.order, rules, matched, matched.size)
   claim lists_orphans(result.orphans, rules, matched, fallback, matched.size)
 
-  moves = delays.map(delay => move_for(delay, example_count))
+  moves = shifts.map(shift => move_for(shift, example_count))
   changes = find_changes(order, rules, matched)
   orphans = find_orphans(rules, matched, fallback)
   Ordering { rules: order.map(rule => rules[rule]), order, moves, changes, orphans, way }
@@ -472,14 +473,14 @@ fn find_orphans<Condition, Outcome: Equal>(
   orphans
 }
 
-fn move_for(delay: Delay, example_count: Size) -> Move {
-  claim is_move_for(result, delay, example_count)
+fn move_for(shift: Shift, example_count: Size) -> Move {
+  claim is_move_for(result, shift, example_count)
 
   Move {
-    from: delay.rule,
-    to: delay.position,
-    examples: examples_among(delay.held_by, example_count),
-    precedences: precedences_among(delay.held_by, example_count),
+    from: shift.rule,
+    to: shift.position,
+    examples: examples_among(shift.reasons, example_count),
+    precedences: precedences_among(shift.reasons, example_count),
   }
 }
 

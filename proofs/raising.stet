@@ -68,7 +68,7 @@ spec fn names_its_needs(
 
 proof fn needs_carry_over(
   move: Move,
-  rise: Delay,
+  rise: Shift,
   order: [Size],
   constraints: [Constraint],
   example_count: Size,
@@ -76,14 +76,14 @@ proof fn needs_carry_over(
   require move.from == rise.rule,
     lists_needs(rise, order, constraints, constraints.size),
     constraints.size <= 1 << 48
-  require is_examples_of(move.examples, rise.held_by, example_count)
-  require is_precedences_of(move.precedences, rise.held_by, example_count)
+  require is_examples_of(move.examples, rise.reasons, example_count)
+  require is_precedences_of(move.precedences, rise.reasons, example_count)
   claim names_its_needs(move, order, constraints, example_count)
 }
 
 proof fn rises_carry_over(
   moves: [Move],
-  rises: [Delay],
+  rises: [Shift],
   order: [Size],
   constraints: [Constraint],
   trials: [Trial],

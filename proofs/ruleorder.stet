@@ -271,15 +271,15 @@ proof fn none_is_preferred_to_the_current(
 }
 
 spec fn is_held_by(id: Int, rule: Size, order: [Size], constraints: [Constraint]) -> Bool {
-  0 <= id < constraints.size and constraints[id].holds_back(rule, order, turn_of(rule, order))
+  0 <= id < constraints.size and constraints[id].holds_back(rule, order, first_turn_of(rule, order))
 }
 
-spec fn is_move_for(move: Move, delay: Delay, example_count: Int) -> Bool {
-  move.from == delay.rule
-    and move.to == delay.position
-    and if is_ascending(delay.held_by) {
-      is_examples_of(move.examples, delay.held_by, example_count)
-        and is_precedences_of(move.precedences, delay.held_by, example_count)
+spec fn is_move_for(move: Move, shift: Shift, example_count: Int) -> Bool {
+  move.from == shift.rule
+    and move.to == shift.position
+    and if is_ascending(shift.reasons) {
+      is_examples_of(move.examples, shift.reasons, example_count)
+        and is_precedences_of(move.precedences, shift.reasons, example_count)
     }
 }
 
@@ -302,22 +302,22 @@ spec fn names_its_holds(
 
 proof fn holds_carry_over(
   move: Move,
-  delay: Delay,
+  delay: Shift,
   order: [Size],
   constraints: [Constraint],
   example_count: Size,
 ) {
   require move.from == delay.rule,
-    delay.lists_holds(order, constraints, constraints.size),
+    lists_holds(delay, order, constraints, constraints.size),
     constraints.size <= 1 << 48
-  require is_examples_of(move.examples, delay.held_by, example_count)
-  require is_precedences_of(move.precedences, delay.held_by, example_count)
+  require is_examples_of(move.examples, delay.reasons, example_count)
+  require is_precedences_of(move.precedences, delay.reasons, example_count)
   claim names_its_holds(move, order, constraints, example_count)
 }
 
 proof fn moves_carry_over(
   moves: [Move],
-  delays: [Delay],
+  delays: [Shift],
   order: [Size],
   constraints: [Constraint],
   trials: [Trial],
@@ -367,7 +367,7 @@ proof fn holds_explain(
 
   // And one did, or the placer wouldn't have passed it.
   passer_took_its_turn(order, move.to)
-  turn = turn_of(move.from, order)
+  turn = first_turn_of(move.from, order)
   if constraints.find_where(constraint => constraint.holds_back(move.from, order, turn))
       is some(id) {
     prove if id < trials.size {
@@ -380,7 +380,7 @@ proof fn holds_explain(
 
 proof fn passer_took_its_turn(order: [Size], position: Int) {
   require is_order(order, order.size), 0 <= position < order.size
-  claim turn_of(order[position], order) == (first_passer(order, position) else position)
+  claim first_turn_of(order[position], order) == (first_passer(order, position) else position)
 
   has_no_repeat(order, order.size)
 }

@@ -1,23 +1,23 @@
-// Explains an order that the raiser found: which rules it passed over, and why. It works from the
-// bottom up, so a rule that it delays is one that rises.
+// Explains a raised order: which rules passed others, and what needed each of them higher.
 
 part proofs/rises
 
 import ./constraint { Constraint, is_ascending, is_order, is_solution }
-import ./delays { Delay }
 import ./index { find_positions }
+import ./shift { Shift }
 
-// Returns the delays, in the rules' current order.
-pub fn find_rises(order: [Size], constraints: [Constraint]) -> List<Delay> {
+// Returns a shift for each rule that passed another, in the rules' current order. Its reasons are
+// the constraints that needed it higher than its last turn.
+pub fn find_rises(order: [Size], constraints: [Constraint]) -> List<Shift> {
   proved require is_solution(order, order.size, constraints)
   proved require every constraint in constraints { constraint.fits(order.size) }
   claim are_rises_of(result, order, constraints)
 
   positions = find_positions(order)
-  turns = find_turns(positions)
+  turns = find_last_turns(positions)
   proof turns_are_right(turns, positions, order)
   var rises =
-    List.filled_by(order.size, rule => Delay { rule, position: positions[rule], held_by: [] })
+    List.filled_by(order.size, rule => Shift { rule, position: positions[rule], reasons: [] })
   for id, constraint in constraints {
     invariant every rule, rise in rises {
       rise.rule == rule
@@ -32,15 +32,15 @@ pub fn find_rises(order: [Size], constraints: [Constraint]) -> List<Delay> {
     prove is_alone
       == every at in 0..due_at { order[at] == leader or not constraint.leaders.has(order[at]) }
     proof first_follower_decides(constraint, order, due_at, positions[leader])
-    prove every held in rises[leader].held_by { held < id }
-    if is_alone and due_at <= turns[leader] { rises[leader].held_by.push(id) }
+    prove every reason in rises[leader].reasons { reason < id }
+    if is_alone and due_at <= turns[leader] { rises[leader].reasons.push(id) }
   }
 
   rises.retain(rise => rise.position < turns[rise.rule])
   rises
 }
 
-fn find_turns(positions: [Size]) -> List<Size> {
+fn find_last_turns(positions: [Size]) -> List<Size> {
   claim is_running_max(result, positions) and result.size == positions.size
 
   var turns = List<Size>()
@@ -51,7 +51,7 @@ fn find_turns(positions: [Size]) -> List<Size> {
 
 // The claims above are written in terms of these definitions, which are never compiled.
 
-// A rule's turn is the last position that went to it, or to a rule that used to precede it.
+// A rule's last turn is the last position that went to it, or to a rule that used to precede it.
 pub spec fn last_turn_of(rule: Int, order: [Size]) -> Int {
   order.find_last_where(placed => placed <= rule) else -1
 }
@@ -65,17 +65,17 @@ pub spec fn needs(constraint: Constraint, rule: Size, order: [Size], position: I
   }
 }
 
-// It lists just those of the constraints before `end` that needed it higher at its turn.
-pub spec fn lists_needs(rise: Delay, order: [Size], constraints: [Constraint], end: Int) -> Bool {
-  is_ascending(rise.held_by) and every id: Size {
-    rise.held_by.has(id)
+// It lists just those of the constraints before `end` that needed it higher at its last turn.
+pub spec fn lists_needs(rise: Shift, order: [Size], constraints: [Constraint], end: Int) -> Bool {
+  is_ascending(rise.reasons) and every id: Size {
+    rise.reasons.has(id)
       == (id < end
         and id < constraints.size
         and needs(constraints[id], rise.rule, order, last_turn_of(rise.rule, order)))
   }
 }
 
-pub spec fn are_rises_of(rises: [Delay], order: [Size], constraints: [Constraint]) -> Bool {
+pub spec fn are_rises_of(rises: [Shift], order: [Size], constraints: [Constraint]) -> Bool {
   (every rise in rises {
     rise.position < last_turn_of(rise.rule, order)
       and rise.position < order.size

@@ -1,8 +1,9 @@
 // Looks for a smaller conflict than one that's been found.
 //
 // A conflict with nothing to spare can still go a long way round. But some mistake is among its
-// members, so this tries each of them for a shorter way. It may miss one, since finding the
-// smallest conflict is NP-hard. What it finds is only a proposal, which the solver checks.
+// examples, the *suspects*, so this tries each of them for a shorter way. It may miss one, since
+// finding the smallest conflict is NP-hard. What it finds is only a proposal, which the solver
+// checks.
 
 import bitset { BitSet }
 import ./constraint { Constraint }
@@ -71,7 +72,7 @@ fn find_circle(
     every id in ids { id < constraints.size }
   }
 
-  // For each rule, the first waiter to hold it back.
+  // A rule's holder is the first waiter to hold it back.
   var holders = List<Waiter?>.filled(led_by.size, none)
 
   // For each rule, the cost of the cheapest waiter so far that would hold it back.

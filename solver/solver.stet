@@ -1,15 +1,17 @@
 // Finds an order that meets every constraint, or a minimal set of them that no order meets.
+// README.md, in this folder, says how the solver's files fit together.
 
 part proofs/solver
 
 import ./constraint { Constraint, is_order, passes_only_held_rules }
-import ./delays { Delay, are_delays_of, find_delays }
+import ./delays { are_delays_of, find_delays }
 import ./pairs { find_pair }
 import ./placer { Placer, complete_order_is_right, stuck_means_no_order }
+import ./shift { Shift }
 import ./shortcut { find_shortcut }
 
 // A conflict lists positions in the constraints, in ascending order.
-pub type Solution = order(List<Size>, List<Delay>) | conflict(List<Size>)
+pub type Solution = order(List<Size>, List<Shift>) | conflict(List<Size>)
 
 // The first `example_count` constraints are the examples, which a conflict should have few of. The
 // rest are precedences.

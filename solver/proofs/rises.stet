@@ -1,4 +1,4 @@
-// Why one pass over the constraints finds all that held each rule up. None of this is compiled.
+// Why one pass over the constraints finds all that needed each rule. None of this is compiled.
 
 part of rises
 
