@@ -8,7 +8,9 @@ pub module
 
 must not panic
 
-part definitions, proofs/ruleorder, proofs/raising, proofs/past, proofs/outcomes
+part definitions
+part proofs/translation, proofs/lowering, proofs/raising, proofs/contradictions
+part proofs/past, proofs/outcomes
 
 import ./solver/constraint {
   Constraint, has_no_repeat, is_ascending, is_order, is_solution, passes_only_held_rules,
