@@ -66,20 +66,20 @@ spec fn is_unchanged(order: [Size]) -> Bool {
 }
 
 // Where the two first differ, this order has the rule that was higher in the current one.
-spec fn is_preferred_to(order: [Size], other: [Size]) -> Bool {
+spec fn is_preferred_from_top_to(order: [Size], other: [Size]) -> Bool {
   order.size == other.size and every at, rule in order {
     if every above in 0..at { order[above] == other[above] } { rule <= other[at] }
   }
 }
 
-spec fn is_preferred(
+spec fn is_preferred_from_top(
   order: [Size],
   rule_count: Int,
   trials: [Trial],
   precedences: [Precedence],
 ) -> Bool {
   every other: List<Size> {
-    if works(other, rule_count, trials, precedences) { is_preferred_to(order, other) }
+    if works(other, rule_count, trials, precedences) { is_preferred_from_top_to(order, other) }
   }
 }
 
@@ -129,7 +129,7 @@ spec fn lists_passed_rules(moves: [Move], order: [Size]) -> Bool {
 }
 
 // The order, with the rule at this position put back just ahead of the first rule that passed it.
-spec fn put_back(order: [Size], position: Int) -> [Size] {
+spec fn put_ahead(order: [Size], position: Int) -> [Size] {
   passer = first_passer(order, position) else return order
   order[..passer] + [order[position]] + order[passer..position] + order[position + 1..]
 }
@@ -152,14 +152,14 @@ spec fn is_explained(
     }
 }
 
-spec fn are_moves_of(
+spec fn are_lowered_moves_of(
   moves: [Move],
   order: [Size],
   trials: [Trial],
   precedences: [Precedence],
 ) -> Bool {
   lists_passed_rules(moves, order) and every move in moves {
-    is_explained(move, put_back(order, move.to), trials, precedences)
+    is_explained(move, put_ahead(order, move.to), trials, precedences)
   }
 }
 
@@ -315,7 +315,7 @@ spec fn is_in_force<Condition, Outcome>(rule: Size, rules: [Rule<Condition, Outc
 
 // The first rules to match in the old list and in the new one are these two, and they differ in
 // their outcomes too. Retired rules only match in the old one.
-spec fn is_change<Condition, Outcome: Equal>(
+spec fn hits_show_change<Condition, Outcome: Equal>(
   hits: Hits,
   old_rule: Int,
   new_rule: Int,
@@ -341,7 +341,7 @@ spec fn are_changes_of<Condition, Outcome: Equal>(
 ) -> Bool {
   (every change in changes {
     change.input < past_hits.size
-      and is_change(past_hits[change.input], change.old_rule, change.new_rule, order, rules)
+      and hits_show_change(past_hits[change.input], change.old_rule, change.new_rule, order, rules)
   })
     and (every at, change in changes {
       every earlier in 0..at { changes[earlier].input < change.input }
@@ -349,7 +349,7 @@ spec fn are_changes_of<Condition, Outcome: Equal>(
     and every input, hits in past_hits {
       every old_rule: Size {
         every new_rule: Size {
-          if is_change(hits, old_rule, new_rule, order, rules) {
+          if hits_show_change(hits, old_rule, new_rule, order, rules) {
             any change in changes { change.input == input }
           }
         }
@@ -359,7 +359,7 @@ spec fn are_changes_of<Condition, Outcome: Equal>(
 
 // This rule was the first to match in the old list, none matches in the new one, and the fallback
 // isn't its outcome.
-spec fn is_orphan<Condition, Outcome: Equal>(
+spec fn hits_show_orphan<Condition, Outcome: Equal>(
   hits: Hits,
   old_rule: Int,
   rules: [Rule<Condition, Outcome>],
@@ -381,14 +381,14 @@ spec fn are_orphans_of<Condition, Outcome: Equal>(
 ) -> Bool {
   (every orphan in orphans {
     orphan.input < past_hits.size
-      and is_orphan(past_hits[orphan.input], orphan.old_rule, rules, fallback)
+      and hits_show_orphan(past_hits[orphan.input], orphan.old_rule, rules, fallback)
   })
     and (every at, orphan in orphans {
       every earlier in 0..at { orphans[earlier].input < orphan.input }
     })
     and every input, hits in past_hits {
       every old_rule: Size {
-        if is_orphan(hits, old_rule, rules, fallback) {
+        if hits_show_orphan(hits, old_rule, rules, fallback) {
           any orphan in orphans { orphan.input == input }
         }
       }
@@ -406,8 +406,8 @@ spec fn is_answer_of_its_way<Condition, Outcome: Equal>(
   works(found.order, rules.size, trials, precedences)
     and are_changes_of(found.changes, found.order, rules, past_hits)
     and match found.way {
-      :lowered => is_preferred(found.order, rules.size, trials, precedences)
-        and are_moves_of(found.moves, found.order, trials, precedences)
+      :lowered => is_preferred_from_top(found.order, rules.size, trials, precedences)
+        and are_lowered_moves_of(found.moves, found.order, trials, precedences)
       :raised => is_preferred_from_bottom(found.order, rules.size, trials, precedences)
         and are_raised_moves_of(found.moves, found.order, trials, precedences)
     }

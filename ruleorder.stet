@@ -13,7 +13,8 @@ part proofs/translation, proofs/lowering, proofs/raising, proofs/contradictions
 part proofs/past, proofs/outcomes
 
 import ./solver/constraint {
-  Constraint, has_no_repeat, is_ascending, is_order, is_solution, passes_only_held_rules,
+  Constraint, has_no_repeat, is_ascending, is_order, is_solution, max_list_size,
+  passes_only_held_rules,
 }
 import ./solver/delays { are_delays_of, first_turn_of, lists_holds }
 import ./solver/index { find_positions }
@@ -141,8 +142,8 @@ pub fn reorder<Condition: Copy, Input, Outcome: Copy + Equal, E>(
   // Of all the orders that work, a lowered one keeps the earliest rules nearest the top. Its moves
   // are just the rules that were passed, each with all that called for it, and nothing else.
   claim if succeeds and result is :ordered(found) and found.way == :lowered {
-    is_preferred(found.order, rules.size, trials, precedences)
-      and are_moves_of(found.moves, found.order, trials, precedences)
+    is_preferred_from_top(found.order, rules.size, trials, precedences)
+      and are_lowered_moves_of(found.moves, found.order, trials, precedences)
   }
 
   // A raised one keeps the latest rules nearest the bottom, and its moves are those that passed.
@@ -249,10 +250,12 @@ pub fn reorder<Condition: Copy, Input, Outcome: Copy + Equal, E>(
   constraints.append(fixed)
   match solver.solve(rules.size, constraints, examples.size) {
     :order(order, delays) => {
-      proof order_carries_over(order, constraints, rules.size, trials, precedences)
+      proof lowering_carries_over(order, constraints, rules.size, trials, precedences)
       matched = match_past(past, rules, matches)
       lowered = ordering_for(:lowered, order, delays, rules, examples.size, matched, fallback)
-      proof moves_carry_over(lowered.moves, delays, lowered.order, constraints, trials, precedences)
+      proof delays_carry_over(
+        lowered.moves, delays, lowered.order, constraints, trials, precedences,
+      )
       proof changes_carry_over(lowered.changes, lowered.order, rules, matched, past_hits)
       proof orphans_carry_over(lowered.orphans, rules, matched, past_hits, fallback)
       proof outcomes_carry_over(lowered, rules, examples, matches, fallback, past)

@@ -3,22 +3,22 @@
 
 part of ruleorder
 
-proof fn order_carries_over(
+proof fn lowering_carries_over(
   order: [Size],
   constraints: [Constraint],
   rule_count: Int,
   trials: [Trial],
   precedences: [Precedence],
 ) {
-  require is_translation(constraints, rule_count, trials, precedences), order.size <= 1 << 48
+  require is_translation(constraints, rule_count, trials, precedences), order.size <= max_list_size
   require is_order(order, rule_count), passes_only_held_rules(order, constraints)
   require every constraint in constraints { constraint.is_met_by(order) }
   claim works(order, rule_count, trials, precedences)
-  claim is_preferred(order, rule_count, trials, precedences)
+  claim is_preferred_from_top(order, rule_count, trials, precedences)
   claim if already_works(rule_count, trials, precedences) { is_unchanged(order) }
 
   prove every other: List<Size> {
-    if works(other, rule_count, trials, precedences) { is_preferred_to(order, other) }
+    if works(other, rule_count, trials, precedences) { is_preferred_from_top_to(order, other) }
   } by {
     each_constraint_decides(other, constraints, rule_count, trials, precedences)
     earliest_rules_are_preferred(order, other, constraints, rule_count)
@@ -27,7 +27,7 @@ proof fn order_carries_over(
   prove every other: List<Size> {
     if is_unchanged(other) and works(other, rule_count, trials, precedences) { is_unchanged(order) }
   } by {
-    none_is_preferred_to_the_current(order, other, rule_count, rule_count)
+    current_is_closest_from_top(order, other, rule_count, rule_count)
   }
 }
 
@@ -41,23 +41,20 @@ proof fn earliest_rules_are_preferred(
   require is_order(order, rule_count), passes_only_held_rules(order, constraints)
   require is_order(other, rule_count),
     every constraint in constraints { constraint.is_met_by(other) }
-  claim is_preferred_to(order, other)
+  claim is_preferred_from_top_to(order, other)
 
   has_no_repeat(other, rule_count)
 }
 
-proof fn none_is_preferred_to_the_current(
-  order: [Size],
-  current: [Size],
-  rule_count: Int,
-  end: Int,
-) {
-  require is_order(order, rule_count), is_unchanged(current), is_preferred_to(order, current)
+proof fn current_is_closest_from_top(order: [Size], current: [Size], rule_count: Int, end: Int) {
+  require is_order(order, rule_count),
+    is_unchanged(current),
+    is_preferred_from_top_to(order, current)
   require 0 <= end <= rule_count
   claim every at in 0..end { order[at] == at }
 
   if end > 0 {
-    none_is_preferred_to_the_current(order, current, rule_count, end - 1)
+    current_is_closest_from_top(order, current, rule_count, end - 1)
     has_no_repeat(order, rule_count)
     prove order[order[end - 1]] == order[end - 1]
   }
@@ -93,13 +90,13 @@ proof fn holds_carry_over(
 ) {
   require move.from == delay.rule,
     lists_holds(delay, order, constraints, constraints.size),
-    constraints.size <= 1 << 48
+    constraints.size <= max_list_size
   require is_examples_of(move.examples, delay.reasons, example_count)
   require is_precedences_of(move.precedences, delay.reasons, example_count)
   claim names_its_holds(move, order, constraints, example_count)
 }
 
-proof fn moves_carry_over(
+proof fn delays_carry_over(
   moves: [Move],
   delays: [Shift],
   order: [Size],
@@ -108,17 +105,17 @@ proof fn moves_carry_over(
   precedences: [Precedence],
 ) {
   require is_translation(constraints, order.size, trials, precedences),
-    order.size <= 1 << 48,
-    constraints.size <= 1 << 48
+    order.size <= max_list_size,
+    constraints.size <= max_list_size
   require is_order(order, order.size), passes_only_held_rules(order, constraints)
   require every constraint in constraints { constraint.is_met_by(order) }
   require are_delays_of(delays, order, constraints), moves.size == delays.size
   require every at, move in moves { is_move_for(move, delays[at], trials.size) }
-  claim are_moves_of(moves, order, trials, precedences)
+  claim are_lowered_moves_of(moves, order, trials, precedences)
   claim if is_unchanged(order) { moves.size == 0 }
 
   prove every at, move in moves {
-    is_explained(move, put_back(order, move.to), trials, precedences)
+    is_explained(move, put_ahead(order, move.to), trials, precedences)
   } by {
     holds_carry_over(move, delays[at], order, constraints, Size(trials.size))
     holds_explain(move, order, constraints, trials, precedences)
@@ -133,15 +130,15 @@ proof fn holds_explain(
   precedences: [Precedence],
 ) {
   require is_translation(constraints, order.size, trials, precedences),
-    order.size <= 1 << 48,
-    constraints.size <= 1 << 48
+    order.size <= max_list_size,
+    constraints.size <= max_list_size
   require is_order(order, order.size), passes_only_held_rules(order, constraints)
   require every constraint in constraints { constraint.is_met_by(order) }
   require first_passer(order, move.to) is not none, order[move.to] == move.from
   require names_its_holds(move, order, constraints, trials.size)
-  claim is_explained(move, put_back(order, move.to), trials, precedences)
+  claim is_explained(move, put_ahead(order, move.to), trials, precedences)
 
-  undone = put_back(order, move.to)
+  undone = put_ahead(order, move.to)
   each_constraint_decides(undone, constraints, order.size, trials, precedences)
 
   // Undoing the move breaks just the constraints that held its rule back.

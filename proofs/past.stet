@@ -19,7 +19,9 @@ spec fn new_rule_for<Condition, Outcome>(
   order[try order.find_where(rule => matching.has(rule) and is_in_force(rule, rules))]
 }
 
-spec fn is_changed<Condition, Outcome: Equal>(
+// The same test as `hits_show_change`, on the list of matching rules that the code keeps. It works
+// out the two rules for itself.
+spec fn matching_shows_change<Condition, Outcome: Equal>(
   matching: [Size],
   order: [Size],
   rules: [Rule<Condition, Outcome>],
@@ -43,7 +45,7 @@ spec fn lists_changes<Condition, Outcome: Equal>(
   (every change in changes {
     change.input < end
       and change.input < matched.size
-      and is_changed(matched[change.input], order, rules)
+      and matching_shows_change(matched[change.input], order, rules)
       and change.old_rule == matched[change.input][0]
       and new_rule_for(matched[change.input], order, rules) == change.new_rule
   })
@@ -51,7 +53,7 @@ spec fn lists_changes<Condition, Outcome: Equal>(
       every earlier in 0..at { changes[earlier].input < change.input }
     })
     and every input, matching in matched {
-      if input < end and is_changed(matching, order, rules) {
+      if input < end and matching_shows_change(matching, order, rules) {
         any change in changes { change.input == input }
       }
     }
@@ -66,14 +68,14 @@ proof fn changes_carry_over<Condition, Outcome: Equal>(
 ) {
   require lists_past_hits(matched, past_hits),
     lists_changes(changes, order, rules, matched, matched.size)
-  require every hits in past_hits { hits.by_rule.size <= 1 << 48 }
+  require every hits in past_hits { hits.by_rule.size <= max_list_size }
   claim are_changes_of(changes, order, rules, past_hits)
 
   prove every input, hits in past_hits {
     every old_rule: Size {
       every new_rule: Size {
-        is_change(hits, old_rule, new_rule, order, rules)
-          == (is_changed(matched[input], order, rules)
+        hits_show_change(hits, old_rule, new_rule, order, rules)
+          == (matching_shows_change(matched[input], order, rules)
             and old_rule == matched[input][0]
             and new_rule_for(matched[input], order, rules) == new_rule)
       }
@@ -81,7 +83,8 @@ proof fn changes_carry_over<Condition, Outcome: Equal>(
   }
 }
 
-spec fn is_orphaned<Condition, Outcome: Equal>(
+// The same test as `hits_show_orphan`, on that list.
+spec fn matching_shows_orphan<Condition, Outcome: Equal>(
   matching: [Size],
   rules: [Rule<Condition, Outcome>],
   fallback: Outcome?,
@@ -103,14 +106,14 @@ spec fn lists_orphans<Condition, Outcome: Equal>(
   (every orphan in orphans {
     orphan.input < end
       and orphan.input < matched.size
-      and is_orphaned(matched[orphan.input], rules, fallback)
+      and matching_shows_orphan(matched[orphan.input], rules, fallback)
       and orphan.old_rule == matched[orphan.input][0]
   })
     and (every at, orphan in orphans {
       every earlier in 0..at { orphans[earlier].input < orphan.input }
     })
     and every input, matching in matched {
-      if input < end and is_orphaned(matching, rules, fallback) {
+      if input < end and matching_shows_orphan(matching, rules, fallback) {
         any orphan in orphans { orphan.input == input }
       }
     }
@@ -125,6 +128,6 @@ proof fn orphans_carry_over<Condition, Outcome: Equal>(
 ) {
   require lists_past_hits(matched, past_hits),
     lists_orphans(orphans, rules, matched, fallback, matched.size)
-  require every hits in past_hits { hits.by_rule.size <= 1 << 48 }
+  require every hits in past_hits { hits.by_rule.size <= max_list_size }
   claim are_orphans_of(orphans, rules, past_hits, fallback)
 }

@@ -10,7 +10,7 @@ proof fn raising_carries_over(
   trials: [Trial],
   precedences: [Precedence],
 ) {
-  require is_translation(constraints, rule_count, trials, precedences), order.size <= 1 << 48
+  require is_translation(constraints, rule_count, trials, precedences), order.size <= max_list_size
   require is_solution(order, rule_count, constraints), keeps_latest_lowest(order, constraints)
   claim works(order, rule_count, trials, precedences)
   claim is_preferred_from_bottom(order, rule_count, trials, precedences)
@@ -21,11 +21,11 @@ proof fn raising_carries_over(
   prove every other: List<Size> {
     if is_unchanged(other) and works(other, rule_count, trials, precedences) { is_unchanged(order) }
   } by {
-    none_is_closer_than_the_current(order, other, rule_count, 0)
+    current_is_closest_from_bottom(order, other, rule_count, 0)
   }
 }
 
-proof fn none_is_closer_than_the_current(
+proof fn current_is_closest_from_bottom(
   order: [Size],
   current: [Size],
   rule_count: Int,
@@ -39,7 +39,7 @@ proof fn none_is_closer_than_the_current(
   decreases rule_count - start
 
   if start < rule_count {
-    none_is_closer_than_the_current(order, current, rule_count, start + 1)
+    current_is_closest_from_bottom(order, current, rule_count, start + 1)
     has_no_repeat(order, rule_count)
     prove order[order[start]] == order[start]
   }
@@ -75,7 +75,7 @@ proof fn needs_carry_over(
 ) {
   require move.from == rise.rule,
     lists_needs(rise, order, constraints, constraints.size),
-    constraints.size <= 1 << 48
+    constraints.size <= max_list_size
   require is_examples_of(move.examples, rise.reasons, example_count)
   require is_precedences_of(move.precedences, rise.reasons, example_count)
   claim names_its_needs(move, order, constraints, example_count)
@@ -90,8 +90,8 @@ proof fn rises_carry_over(
   precedences: [Precedence],
 ) {
   require is_translation(constraints, order.size, trials, precedences),
-    order.size <= 1 << 48,
-    constraints.size <= 1 << 48
+    order.size <= max_list_size,
+    constraints.size <= max_list_size
   require is_solution(order, order.size, constraints), keeps_latest_lowest(order, constraints)
   require are_rises_of(rises, order, constraints), moves.size == rises.size
   require every at, move in moves { is_move_for(move, rises[at], trials.size) }
@@ -120,8 +120,8 @@ proof fn needs_explain(
   precedences: [Precedence],
 ) {
   require is_translation(constraints, order.size, trials, precedences),
-    order.size <= 1 << 48,
-    constraints.size <= 1 << 48
+    order.size <= max_list_size,
+    constraints.size <= max_list_size
   require is_solution(order, order.size, constraints), keeps_latest_lowest(order, constraints)
   require last_passed(order, move.to) is not none, order[move.to] == move.from
   require names_its_needs(move, order, constraints, trials.size)

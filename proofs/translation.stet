@@ -58,7 +58,7 @@ spec fn is_translation(
 }
 
 proof fn verdicts_decide(constraint: Constraint, trial: Trial) {
-  require has_verdicts_of(constraint, trial), trial.verdicts.size <= 1 << 48
+  require has_verdicts_of(constraint, trial), trial.verdicts.size <= max_list_size
   claim has_a_chance(constraint, trial) == not has_no_right_rule(trial)
   claim if has_a_chance(constraint, trial) {
     stands_for(constraint, trial)
@@ -75,7 +75,7 @@ proof fn each_constraint_decides(
   precedences: [Precedence],
 ) {
   require is_translation(constraints, rule_count, trials, precedences), is_order(order, rule_count)
-  require order.size <= 1 << 48
+  require order.size <= max_list_size
   claim every id, constraint in constraints {
     constraint.is_met_by(order)
       == if id < trials.size {

@@ -4,6 +4,10 @@
 // ordinary code only holds if that code returns, and then a user's `must not panic` can't use it to
 // rule out a guard (test/released.sh).
 
+// The most items that a list can have in running code. A proof's lists have no limit, so a lemma
+// that needs a position in one to be a `Size` requires this, which any real list meets.
+pub const max_list_size = 1 << 48
+
 // Each of the followers has to come after at least one of the leaders.
 //
 // For an example, the leaders are the rules that get it right, and the followers are those that

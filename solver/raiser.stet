@@ -6,7 +6,9 @@
 
 part proofs/raiser
 
-import ./constraint { Constraint, has_no_repeat, is_ascending, is_order, is_solution }
+import ./constraint {
+  Constraint, has_no_repeat, is_ascending, is_order, is_solution, max_list_size,
+}
 import ./lineup { Lineup, is_start, is_unsettled, must_precede, order_is_start }
 import ./placer { Placer, complete_order_is_right, stuck_means_no_order }
 

@@ -102,7 +102,7 @@ proof fn start_has_leaders(
 
 proof fn last_is_not_needed(start: [Size], constraints: [Constraint], is_settled: [Bool]) {
   require is_start(start, constraints, is_settled), start.all_distinct(each => Int(each))
-  require 0 < start.size <= 1 << 48,
+  require 0 < start.size <= max_list_size,
     every rule: Size {
       if is_unsettled(rule, is_settled) { start.has(rule) }
     }
@@ -119,7 +119,7 @@ proof fn settling_extends(
 ) {
   require position >= 0,
     is_settled_from(position + 1, order, is_settled, constraints),
-    order.size <= 1 << 48
+    order.size <= max_list_size
   require is_unsettled(rule, is_settled), has_leaders_left(rule, constraints, is_settled)
   require every later: Size {
     if later > rule and is_unsettled(later, is_settled) {
@@ -150,7 +150,8 @@ proof fn solution_has_no_needed_rule(
   is_settled: [Bool],
   constraints: [Constraint],
 ) {
-  require is_solution(order, is_settled.size, constraints), 0 <= position < order.size <= 1 << 48
+  require is_solution(order, is_settled.size, constraints),
+    0 <= position < order.size <= max_list_size
   require has_settled_from(position + 1, order, is_settled)
   claim is_unsettled(order[position], is_settled)
     and not is_needed(order[position], constraints, is_settled)
@@ -163,6 +164,6 @@ proof fn solution_has_no_needed_rule(
 proof fn all_settled_is_right(order: [Size], is_settled: [Bool], constraints: [Constraint]) {
   require is_settled_from(0, order, is_settled, constraints),
     lists_unsettled([], is_settled),
-    order.size <= 1 << 48
+    order.size <= max_list_size
   claim is_solution(order, order.size, constraints)
 }
