@@ -8,7 +8,7 @@ pub module
 
 must not panic
 
-part definitions
+part translation, past, definitions
 part proofs/translation, proofs/lowering, proofs/raising, proofs/contradictions
 part proofs/past, proofs/outcomes
 
@@ -286,106 +286,6 @@ pub fn reorder<Condition: Copy, Input, Outcome: Copy + Equal, E>(
   }
 }
 
-fn fixed_constraints(precedences: [Precedence], rule_count: Size) -> List<Constraint>
-    fails PrecedenceError {
-  claim if succeeds { result.all(constraint => constraint.fits(rule_count)) }
-  claim if succeeds { is_translation(result, rule_count, [], precedences) }
-  claim fails == not can_honor(rule_count, precedences)
-  claim if fails :unknown_rule(id) { is_first_unknown(id, rule_count, precedences) }
-  claim if fails :circular(ids) { is_circle(ids, rule_count, precedences) }
-
-  var constraints = List<Constraint>()
-  for id, precedence in precedences {
-    Precedence { earlier, later } = precedence
-    if not (0 <= earlier < rule_count and 0 <= later < rule_count) { fail :unknown_rule(id) }
-    constraints.push(Constraint { leaders: [earlier], followers: [later] })
-  }
-
-  if solver.solve(rule_count, constraints) is :conflict(ids) {
-    proof blame_carries_over(ids, [], ids, constraints, rule_count, [], precedences)
-    fail :circular(ids)
-  }
-
-  constraints
-}
-
-// Returns none if no order could get the example right.
-fn constraint_for<Condition, Input, Outcome: Equal, E>(
-  example: Example<Input, Outcome>,
-  rules: [Rule<Condition, Outcome>],
-  matches: fn(Condition, Input) -> Bool fails E,
-  fallback: Outcome?,
-) -> Constraint? fails E {
-  spec trial = trial_of(example, rules, matches, fallback)
-
-  claim if succeeds and result is some(constraint) { constraint.fits(rules.size) }
-  claim succeeds == can_try(example.input, rules, matches)
-  claim if succeeds { (result is none) == has_no_right_rule(trial) }
-  claim if succeeds {
-    if result is some(constraint) { stands_for(constraint, trial) } else { is_hopeless(trial) }
-  }
-
-  var leaders = List<Size>(), followers = List<Size>()
-  for at, rule in rules {
-    // So far, the leaders are the rules that are right, and the followers those that are wrong.
-    invariant lists_verdicts(leaders, :right, trial, at)
-      and lists_verdicts(followers, :wrong, trial, at)
-
-    // A retired rule is tried too, since a failure on it has to fail the call.
-    if not matches(rule.condition, example.input) or rule.is_retired { continue }
-    if rule.outcome == example.approved { leaders.push(at) } else { followers.push(at) }
-  }
-
-  // The first match is right just when a leader comes before every follower.
-  proof verdicts_decide(Constraint { leaders, followers }, trial)
-  fallback_is_right = followers.is_empty() and fallback == example.approved
-  if leaders.is_empty() and not fallback_is_right {
-    none
-  } else {
-    Constraint { leaders, followers }
-  }
-}
-
-// For each past input, the rules that match it, retired or not, in ascending order.
-fn match_past<Condition, Input, Outcome, E>(
-  past: [Input],
-  rules: [Rule<Condition, Outcome>],
-  matches: fn(Condition, Input) -> Bool fails E,
-) -> List<List<Size>> fails E {
-  spec past_hits = past.map(input => hits_of(input, rules, matches))
-
-  claim if succeeds {
-    result.all(matching => matching.all(rule => rule < rules.size))
-  }
-
-  claim succeeds == every input in past { can_try(input, rules, matches) }
-  claim if succeeds { lists_past_hits(result, past_hits) }
-
-  var matched = List<List<Size>>()
-  for input in past { matched.push(rules_matching(input, rules, matches)) }
-
-  matched
-}
-
-fn rules_matching<Condition, Input, Outcome, E>(
-  input: Input,
-  rules: [Rule<Condition, Outcome>],
-  matches: fn(Condition, Input) -> Bool fails E,
-) -> List<Size> fails E {
-  spec hits = hits_of(input, rules, matches)
-
-  claim if succeeds { result.all(rule => rule < rules.size) }
-  claim succeeds == can_try(input, rules, matches)
-  claim if succeeds { lists_hits(result, hits) }
-
-  var matching = List<Size>()
-  for at, rule in rules {
-    if matches(rule.condition, input) { matching.push(at) }
-  }
-
-  matching
-}
-
 // The gentler order is the one for which this is less. Every order has the same orphans, so
 // counting them would make no difference.
 fn disturbance<Condition, Outcome>(found: Ordering<Condition, Outcome>) -> (Size, Size) {
@@ -417,86 +317,4 @@ fn ordering_for<Condition: Copy, Outcome: Copy + Equal>(
   changes = find_changes(order, rules, matched)
   orphans = find_orphans(rules, matched, fallback)
   Ordering { rules: order.map(rule => rules[rule]), order, moves, changes, orphans, way }
-}
-
-fn find_changes<Condition, Outcome: Equal>(
-  order: [Size],
-  rules: [Rule<Condition, Outcome>],
-  matched: [List<Size>],
-) -> List<Change> {
-  proved require is_order(order, rules.size)
-  require order.size == rules.size and order.all(rule => rule < rules.size)
-  require matched.all(matching => matching.all(rule => rule < rules.size))
-  claim lists_changes(result, order, rules, matched, matched.size)
-
-  if matched.is_empty() { return [] }
-
-  // A retired rule ranks below all the others, so it's only found for an input that has no other.
-  positions = find_positions(order)
-  ranks =
-    List.filled_by(rules.size, at => if rules[at].is_retired { rules.size } else { positions[at] })
-
-  var changes = List<Change>()
-  for input, matching in matched {
-    // So far, just the inputs that another rule takes to a different outcome are listed.
-    invariant lists_changes(changes, order, rules, matched, input)
-
-    old_rule = matching.first() else continue
-    new_rule = matching.min_by(rule => ranks[rule]) else never
-    if rules[new_rule].is_retired { continue }
-
-    // An outcome such as NaN differs from itself, so the rules have to be compared too.
-    if new_rule != old_rule and rules[new_rule].outcome != rules[old_rule].outcome {
-      changes.push(Change { input, old_rule, new_rule })
-    }
-  }
-
-  changes
-}
-
-fn find_orphans<Condition, Outcome: Equal>(
-  rules: [Rule<Condition, Outcome>],
-  matched: [List<Size>],
-  fallback: Outcome?,
-) -> List<Orphan> {
-  require matched.all(matching => matching.all(rule => rule < rules.size))
-  claim lists_orphans(result, rules, matched, fallback, matched.size)
-
-  if matched.is_empty() or not rules.any(rule => rule.is_retired) { return [] }
-
-  var orphans = List<Orphan>()
-  for input, matching in matched {
-    // So far, just the inputs that lose their outcome to no other rule are listed.
-    invariant lists_orphans(orphans, rules, matched, fallback, input)
-
-    old_rule = matching.first() else continue
-    if matching.all(rule => rules[rule].is_retired) and fallback != rules[old_rule].outcome {
-      orphans.push(Orphan { input, old_rule })
-    }
-  }
-
-  orphans
-}
-
-fn move_for(shift: Shift, example_count: Size) -> Move {
-  claim is_move_for(result, shift, example_count)
-
-  Move {
-    from: shift.rule,
-    to: shift.position,
-    examples: examples_among(shift.reasons, example_count),
-    precedences: precedences_among(shift.reasons, example_count),
-  }
-}
-
-fn examples_among(constraint_ids: [Size], example_count: Size) -> List<Size> {
-  claim if is_ascending(constraint_ids) { is_examples_of(result, constraint_ids, example_count) }
-
-  constraint_ids.filter(id => id < example_count)
-}
-
-fn precedences_among(constraint_ids: [Size], example_count: Size) -> List<Size> {
-  claim if is_ascending(constraint_ids) { is_precedences_of(result, constraint_ids, example_count) }
-
-  constraint_ids.filter_map(id => Size.of(id - example_count))
 }
