@@ -8,15 +8,15 @@ pub module
 
 must not panic
 
-part translation, past, definitions
+part translation, ordering, past, definitions
 part proofs/translation, proofs/lowering, proofs/raising, proofs/contradictions
-part proofs/past, proofs/outcomes
+part proofs/ordering, proofs/past, proofs/outcomes
 
 import ./solver/constraint {
   Constraint, has_no_repeat, is_ascending, is_order, is_solution, max_list_size,
   passes_only_held_rules,
 }
-import ./solver/delays { are_delays_of, first_turn_of, lists_holds }
+import ./solver/delays { are_delays_of, find_delays, first_turn_of, lists_holds }
 import ./solver/index { find_positions }
 import ./solver/raiser { is_later_from, keeps_latest_lowest, raise }
 import ./solver/rises { are_rises_of, find_rises, last_turn_of, lists_needs, needs }
@@ -231,90 +231,31 @@ pub fn reorder<Condition: Copy, Input, Outcome: Copy + Equal, E>(
 
   claim terminates
 
-  fixed = fixed_constraints(precedences, rules.size)
-  var constraints = List<Constraint>()
-  for id, example in examples {
-    invariant constraints.size == id
-
-    // An order meets one of these constraints just when it gets that example right.
-    invariant every done in 0..id { stands_for(constraints[done], trials[done]) }
-
-    constraint = constraint_for(example, rules, matches, fallback)
-      else return :contradiction(Contradiction { examples: [id], precedences: [] })
-
-    constraints.push(constraint)
+  fixed = precedence_constraints(precedences, rules.size)
+  var constraints = match take example_constraints(examples, rules, matches, fallback) {
+    :constraints(all) => all
+    :hopeless(id) => return :contradiction(Contradiction { examples: [id], precedences: [] })
   }
 
   // These go last, so that all of them are in force while the solver decides which examples to
   // keep.
   constraints.append(fixed)
   match solver.solve(rules.size, constraints, examples.size) {
-    :order(order, delays) => {
-      proof lowering_carries_over(order, constraints, rules.size, trials, precedences)
+    :order(lowered_order) => {
       matched = match_past(past, rules, matches)
-      lowered = ordering_for(:lowered, order, delays, rules, examples.size, matched, fallback)
-      proof delays_carry_over(
-        lowered.moves, delays, lowered.order, constraints, trials, precedences,
+      problem = Problem { constraints, example_count: examples.size, matched }
+      var found = problem.ordering(way, lowered_order, rules)
+      found.orphans = find_orphans(rules, matched, fallback)
+      proof ordering_carries_over(
+        found, way, problem, rules, trials, precedences, past_hits, fallback,
       )
-      proof changes_carry_over(lowered.changes, lowered.order, rules, matched, past_hits)
-      proof orphans_carry_over(lowered.orphans, rules, matched, past_hits, fallback)
-      proof outcomes_carry_over(lowered, rules, examples, matches, fallback, past)
-      if way == :lower { return :ordered(lowered) }
-
-      raised_order = raise(rules.size, constraints)
-      rises = find_rises(raised_order, constraints)
-      raised = ordering_for(:raised, raised_order, rises, rules, examples.size, matched, fallback)
-      proof raising_carries_over(raised.order, constraints, rules.size, trials, precedences)
-      proof rises_carry_over(raised.moves, rises, raised.order, constraints, trials, precedences)
-
-      // Its past inputs are right for the same reasons as the lowered order's.
-      proof changes_carry_over(raised.changes, raised.order, rules, matched, past_hits)
-      proof orphans_carry_over(raised.orphans, rules, matched, past_hits, fallback)
-      proof outcomes_carry_over(raised, rules, examples, matches, fallback, past)
-      prove is_answer_of_its_way(lowered, rules, trials, precedences, past_hits)
-      prove is_answer_of_its_way(raised, rules, trials, precedences, past_hits)
-      should_raise = way == :raise or disturbance(raised) < disturbance(lowered)
-      :ordered(if should_raise { raised } else { lowered })
+      proof outcomes_carry_over(found, rules, examples, matches, fallback, past)
+      :ordered(found)
     }
     :conflict(ids) => {
-      group = examples_among(ids, examples.size)
-      blamed = precedences_among(ids, examples.size)
-      proof conflict_carries_over(group, ids, constraints, rules.size, trials, precedences)
-      proof blame_carries_over(blamed, group, ids, constraints, rules.size, trials, precedences)
-      :contradiction(Contradiction { examples: group, precedences: blamed })
+      found = contradiction_for(ids, examples.size)
+      proof contradiction_carries_over(found, ids, constraints, rules.size, trials, precedences)
+      :contradiction(found)
     }
   }
-}
-
-// The gentler order is the one for which this is less. Every order has the same orphans, so
-// counting them would make no difference.
-fn disturbance<Condition, Outcome>(found: Ordering<Condition, Outcome>) -> (Size, Size) {
-  (found.changes.size, found.moves.size)
-}
-
-fn ordering_for<Condition: Copy, Outcome: Copy + Equal>(
-  way: Direction,
-  take order: List<Size>,
-  shifts: [Shift],
-  rules: [Rule<Condition, Outcome>],
-  example_count: Size,
-  matched: [List<Size>],
-  fallback: Outcome?,
-) -> Ordering<Condition, Outcome> {
-  proved require is_order(order, rules.size)
-
-  // Claims can't prove the guards of generic code for a user's types, but a plain `require` can.
-  require order.size == rules.size and order.all(rule => rule < rules.size)
-  require matched.all(matching => matching.all(rule => rule < rules.size))
-  claim result.way == way and result.order == old order
-  claim identical(result.rules, result.order.map(rule => rules[rule]))
-  claim result.moves.size == shifts.size
-    and every at, move in result.moves { is_move_for(move, shifts[at], example_count) }
-  claim lists_changes(result.changes, result.order, rules, matched, matched.size)
-  claim lists_orphans(result.orphans, rules, matched, fallback, matched.size)
-
-  moves = shifts.map(shift => move_for(shift, example_count))
-  changes = find_changes(order, rules, matched)
-  orphans = find_orphans(rules, matched, fallback)
-  Ordering { rules: order.map(rule => rules[rule]), order, moves, changes, orphans, way }
 }

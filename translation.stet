@@ -3,7 +3,7 @@
 
 part of ruleorder
 
-fn fixed_constraints(precedences: [Precedence], rule_count: Size) -> List<Constraint>
+fn precedence_constraints(precedences: [Precedence], rule_count: Size) -> List<Constraint>
     fails PrecedenceError {
   claim if succeeds { result.all(constraint => constraint.fits(rule_count)) }
   claim if succeeds { is_translation(result, rule_count, [], precedences) }
@@ -24,6 +24,52 @@ fn fixed_constraints(precedences: [Precedence], rule_count: Size) -> List<Constr
   }
 
   constraints
+}
+
+// An example is hopeless if no order could get it right.
+type TranslatedExamples = constraints(List<Constraint>) | hopeless(Size)
+
+// Stops at the first hopeless example, without trying those after it.
+fn example_constraints<Condition, Input, Outcome: Equal, E>(
+  examples: [Example<Input, Outcome>],
+  rules: [Rule<Condition, Outcome>],
+  matches: fn(Condition, Input) -> Bool fails E,
+  fallback: Outcome?,
+) -> TranslatedExamples fails E {
+  spec trials = examples.map(example => trial_of(example, rules, matches, fallback))
+
+  claim if succeeds and result is :constraints(all) {
+    all.size == examples.size and all.all(constraint => constraint.fits(rules.size))
+  }
+
+  claim if succeeds and result is :constraints(all) {
+    is_translation(all, rules.size, trials, [])
+      and trials.find_where(has_no_right_rule) is none
+      and every example in examples { can_try(example.input, rules, matches) }
+  }
+
+  claim if succeeds and result is :hopeless(id) {
+    trials.find_where(has_no_right_rule) == id
+      and is_hopeless(trials[id])
+      and every tried in 0..=id { can_try(examples[tried].input, rules, matches) }
+  }
+
+  claim if fails {
+    any example in examples { not can_try(example.input, rules, matches) }
+  }
+
+  var constraints = List<Constraint>()
+  for id, example in examples {
+    invariant constraints.size == id
+
+    // An order meets one of these constraints just when it gets that example right.
+    invariant every done in 0..id { stands_for(constraints[done], trials[done]) }
+
+    constraint = constraint_for(example, rules, matches, fallback) else return :hopeless(id)
+    constraints.push(constraint)
+  }
+
+  :constraints(constraints)
 }
 
 // Returns none if no order could get the example right.
@@ -71,6 +117,18 @@ fn move_for(shift: Shift, example_count: Size) -> Move {
     to: shift.position,
     examples: examples_among(shift.reasons, example_count),
     precedences: precedences_among(shift.reasons, example_count),
+  }
+}
+
+fn contradiction_for(conflict: [Size], example_count: Size) -> Contradiction {
+  claim if is_ascending(conflict) {
+    is_examples_of(result.examples, conflict, example_count)
+      and is_precedences_of(result.precedences, conflict, example_count)
+  }
+
+  Contradiction {
+    examples: examples_among(conflict, example_count),
+    precedences: precedences_among(conflict, example_count),
   }
 }
 

@@ -2,7 +2,27 @@
 
 part of ruleorder
 
-proof fn conflict_carries_over(
+proof fn contradiction_carries_over(
+  found: Contradiction,
+  ids: [Size],
+  constraints: [Constraint],
+  rule_count: Int,
+  trials: [Trial],
+  precedences: [Precedence],
+) {
+  require is_translation(constraints, rule_count, trials, precedences)
+  require is_examples_of(found.examples, ids, trials.size)
+  require is_precedences_of(found.precedences, ids, trials.size)
+  require solver.is_minimal_conflict(ids, rule_count, constraints, trials.size)
+  claim is_minimal_contradiction(found.examples, rule_count, trials, precedences)
+  claim are_to_blame(found.precedences, found.examples, rule_count, trials, precedences)
+
+  group = found.examples
+  group_carries_over(group, ids, constraints, rule_count, trials, precedences)
+  blame_carries_over(found.precedences, group, ids, constraints, rule_count, trials, precedences)
+}
+
+proof fn group_carries_over(
   group: [Size],
   ids: [Size],
   constraints: [Constraint],

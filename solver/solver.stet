@@ -4,21 +4,19 @@
 part proofs/solver
 
 import ./constraint { Constraint, is_order, passes_only_held_rules }
-import ./delays { are_delays_of, find_delays }
 import ./pairs { find_pair }
 import ./placer { Placer, complete_order_is_right, stuck_means_no_order }
-import ./shift { Shift }
 import ./shortcut { find_shortcut }
 
-// A conflict lists positions in the constraints, in ascending order.
-pub type Solution = order(List<Size>, List<Shift>) | conflict(List<Size>)
+// The order is the lowered one. A conflict lists positions in the constraints, in ascending order.
+pub type Solution = order(List<Size>) | conflict(List<Size>)
 
 // The first `example_count` constraints are the examples, which a conflict should have few of. The
 // rest are precedences.
 pub fn solve(rule_count: Size, constraints: [Constraint], example_count: Size = 0) -> Solution {
   proved require every constraint in constraints { constraint.fits(rule_count) }
   proved require example_count <= constraints.size
-  claim if result is :order(order, _) {
+  claim if result is :order(order) {
     order.size == rule_count and order.all(rule => rule < rule_count)
   }
 
@@ -30,7 +28,7 @@ pub fn solve(rule_count: Size, constraints: [Constraint], example_count: Size = 
   }
 
   proof complete_order_is_right(placer)
-  :order(placer.order, find_delays(placer.order, constraints))
+  :order(placer.order)
 }
 
 // Waives each constraint in turn. If that lets the placer finish, the constraint belongs to the
@@ -122,10 +120,9 @@ pub spec fn Solution.is_right(
   example_count: Int,
 ) -> Bool {
   match self {
-    :order(order, delays) => is_order(order, rule_count)
+    :order(order) => is_order(order, rule_count)
       and (every constraint in constraints { constraint.is_met_by(order) })
       and passes_only_held_rules(order, constraints)
-      and are_delays_of(delays, order, constraints)
     :conflict(ids) => is_minimal_conflict(ids, rule_count, constraints, example_count)
   }
 }

@@ -3,7 +3,7 @@ fn before(leader: Size, follower: Size) -> Constraint {
 }
 
 test "constraints that agree give an order" {
-  expect solve(3, [before(2, 1), before(1, 0)]) is :order([2, 1, 0], _)
+  expect solve(3, [before(2, 1), before(1, 0)]) == :order([2, 1, 0])
 }
 
 test "a conflict leaves out a constraint that only waits on it" {
@@ -16,7 +16,7 @@ test "a conflict has only one of two constraints that say the same" {
 
 test "a conflict rules out each of a constraint's leaders" {
   either = Constraint { leaders: [1, 2], followers: [0] }
-  expect solve(3, [either, before(0, 1)]) is :order([2, 0, 1], _)
+  expect solve(3, [either, before(0, 1)]) == :order([2, 0, 1])
   expect solve(3, [either, before(0, 1), before(0, 2)]) == :conflict([0, 1, 2])
 }
 
