@@ -3,8 +3,8 @@
 
 import random
 import ruleorder {
-  Answer, Change, Contradiction, Example, Move, Ordering, Orphan, Precedence, PrecedenceError, Rule,
-  Way, reorder,
+  Answer, Change, Contradiction, Direction, Example, Move, Ordering, Orphan, Precedence,
+  PrecedenceError, Rule, Way, reorder,
 }
 
 // A rule's condition is its own position, and an input lists the rules that match it.
@@ -83,7 +83,16 @@ fn World.place_above(self, bottom: [Size], take unplaced: List<Size>) -> List<Si
 
 type Search = among(List<List<Size>>) | one_at_a_time
 
-fn World.best_order(self, search: Search) -> List<Size>? {
+fn World.best_order(self, direction: Direction, search: Search) -> List<Size>? {
+  match direction {
+    :lowered => @lowered_order(search)
+    :raised => @raised_order(search)
+  }
+}
+
+// From the top down, each position goes to the earliest rule that any working order could have
+// there.
+fn World.lowered_order(self, search: Search) -> List<Size>? {
   match search {
     :among(orders) => try orders.first_where(order => @works(order))
     :one_at_a_time => @place_above([], List.filled_by(@rules.size, at => Size(at)))
@@ -113,7 +122,7 @@ fn World.settle_one_at_a_time(self) -> List<Size>? {
   settled
 }
 
-fn World.is_solvable(self, search: Search) -> Bool { @best_order(search) is not none }
+fn World.is_solvable(self, search: Search) -> Bool { @lowered_order(search) is not none }
 
 fn World.names_its_rules(self, precedence: Precedence) -> Bool {
   [precedence.earlier, precedence.later].all(at => @rules.get(at) is not none)
@@ -140,12 +149,12 @@ fn World.check(self, search: Search) -> ignorable Ending {
   }
 
   match answer {
-    :ordered(found) => {
-      @check_ordering(found, search)
+    :ordered(_) => {
+      lowered = @check_ordering(:lowered, search)
 
       // The plain way to raise is slow, so larger worlds have tests of their own.
-      if @rules.size <= 6 { @check_gentler(found, @check_raising(search)) }
-      if found.moves.is_empty() { :unchanged } else { :moved }
+      if @rules.size <= 6 { @check_gentler(lowered, @check_ordering(:raised, search)) }
+      if lowered.moves.is_empty() { :unchanged } else { :moved }
     }
     :contradiction(found) => {
       for way in Way.all { expect @answer(way) == answer }
@@ -172,22 +181,19 @@ fn World.check_refusal(self, error: PrecedenceError, search: Search) -> Ending {
   }
 }
 
-fn World.check_ordering(self, found: Ordering<Size, Int>, search: Search) {
-  // The current order is the first of all, so this also says that it's kept if it works.
-  best = @best_order(search) else panic("no order works")
-  expect found.way == :lowered and found.order == best
+// The current order is the best of all in either direction, so this also says that it's kept if it
+// works.
+fn World.check_ordering(
+  self,
+  direction: Direction,
+  search: Search,
+) -> ignorable Ordering<Size, Int> {
+  way: Way = if direction == :lowered { :lower } else { :raise }
+  :ordered(found) = @answer(way) else panic("expected an order")
+  best = @best_order(direction, search) else panic("no order works")
+  expect found.way == direction and found.order == best
   expect found.rules == best.map(rule => @rules[rule])
-  expect found.moves == @moves_in(best)
-  expect found.moves.all(move => move.examples.size + move.precedences.size > 0)
-  expect (found.changes, found.orphans) == @changes_in(best)
-}
-
-fn World.check_raising(self, search: Search) -> Ordering<Size, Int> {
-  :ordered(found) = @answer(:raise) else panic("expected an order")
-  best = @raised_order(search) else panic("no order works")
-  expect found.way == :raised and found.order == best
-  expect found.rules == best.map(rule => @rules[rule])
-  expect found.moves == @rises_in(best)
+  expect found.moves == @moves_in(best, direction)
   expect found.moves.all(move => move.examples.size + move.precedences.size > 0)
   expect (found.changes, found.orphans) == @changes_in(best)
   found
@@ -222,26 +228,24 @@ fn World.changes_in(self, order: [Size]) -> (List<Change>, List<Orphan>) {
   (changes, orphans)
 }
 
-// Puts each rule that was passed back ahead of the first that passed it, and sees what goes wrong.
-fn World.moves_in(self, order: [Size]) -> List<Move> {
+// Puts each rule that moved back where it was, and sees what goes wrong.
+fn World.moves_in(self, order: [Size], direction: Direction) -> List<Move> {
   var moves = List<Move>()
-  for to, rule in order {
-    passed_at = order[..to].find_where(other => other > rule) else continue
+  for to in 0..order.size {
+    passed_at = place_to_put_back(to, order, direction) else continue
     moves.push(@move_undone_at(passed_at, to, order))
   }
 
   moves.sorted_by(move => move.from)
 }
 
-// Puts each rule that passed another back behind the last that it passed, and sees what goes wrong.
-fn World.rises_in(self, order: [Size]) -> List<Move> {
-  var moves = List<Move>()
-  for to, rule in order {
-    passed_at = order.find_last_where(other => other < rule) else continue
-    if passed_at > to { moves.push(@move_undone_at(passed_at, to, order)) }
+// A lowered rule goes back ahead of the first that passed it, and a raised one behind the last that
+// it passed.
+fn place_to_put_back(at: Size, order: [Size], direction: Direction) -> Size? {
+  match direction {
+    :lowered => order[..at].find_where(other => other > order[at])
+    :raised => at + (try order[at..].find_last_where(other => other < order[at]))
   }
-
-  moves.sorted_by(move => move.from)
 }
 
 fn World.move_undone_at(self, passed_at: Size, to: Size, order: [Size]) -> Move {
@@ -454,11 +458,30 @@ test "random worlds with retired rules, which reach each kind of answer" {
   for ending in Ending.all { expect endings.count(each => each == ending) >= 20 }
 }
 
+fn shuffled_order(edit rng: random.Rng, rule_count: Size) -> List<Size> {
+  var order = List.filled_by(rule_count, at => Size(at))
+  rng.shuffle(edit order)
+  order
+}
+
+// Precedences that the order honors, each between two rules that are at most `reach` apart in it.
+fn precedences_from(
+  edit rng: random.Rng,
+  order: [Size],
+  count: Size,
+  reach: Size = Size.largest(),
+) -> List<Precedence> {
+  List.filled_by(count, _ => {
+    at = rng.below(order.size - 1)
+    later_at = rng.between(at + 1, min(at + reach, order.size - 1))
+    Precedence { earlier: order[at], later: order[later_at] }
+  })
+}
+
 // The examples and precedences agree with one shuffled order, apart from a few strays.
 fn large_world(edit rng: random.Rng, rule_count: Size, stray_count: Size) -> World {
   rules = rules_with(List.filled_by(rule_count, _ => Int(rng.below(8))))
-  var hidden = List.filled_by(rule_count, at => Size(at))
-  rng.shuffle(edit hidden)
+  hidden = shuffled_order(edit rng, rule_count)
 
   var examples = List.filled_by(2 * rule_count, _ => {
     input = rng.sample(hidden, rng.below(4))
@@ -466,11 +489,7 @@ fn large_world(edit rng: random.Rng, rule_count: Size, stray_count: Size) -> Wor
     Example { input, approved: rules[first].outcome }
   })
 
-  precedences = List.filled_by(rule_count / 2, _ => {
-    at = rng.below(rule_count - 1)
-    Precedence { earlier: hidden[at], later: hidden[rng.between(at + 1, rule_count - 1)] }
-  })
-
+  precedences = precedences_from(edit rng, hidden, rule_count / 2)
   for _ in 0..stray_count {
     input = rng.sample(hidden, 2)
     examples.push(Example { approved: rules[input[0]].outcome, input })
@@ -487,15 +506,14 @@ test "larger worlds get the same order and moves as by placing one rule at a tim
 
 test "larger worlds are raised as by settling one rule at a time" {
   var rng = random.new(each(0..3))
-  _ = large_world(edit rng, each(10, 30, 90), 0).check_raising(:one_at_a_time)
+  large_world(edit rng, each(10, 30, 90), 0).check_ordering(:raised, :one_at_a_time)
 }
 
 // With two outcomes, an example often has several right rules, and some of them wait for others.
 test "worlds where most examples have a choice of rules are raised in the same way" (seed: u64) {
   var rng = random.new(seed)
   rule_count = Size(rng.between(7, 16))
-  var hidden = List.filled_by(rule_count, at => Size(at))
-  rng.shuffle(edit hidden)
+  hidden = shuffled_order(edit rng, rule_count)
 
   rules = rules_with(List.filled_by(rule_count, _ => Int(rng.below(2))))
   var world = World { rules, examples: [], precedences: [], fallback: none }
@@ -504,7 +522,7 @@ test "worlds where most examples have a choice of rules are raised in the same w
   })
 
   world.past = random_past(edit rng, rule_count)
-  _ = world.check_raising(:one_at_a_time)
+  world.check_ordering(:raised, :one_at_a_time)
 }
 
 test "a contradiction in a larger world has no example or precedence to spare" {
@@ -521,19 +539,14 @@ fn World.judged_by(self, order: [Size], input: [Size]) -> Example<List<Size>, In
 // A world that has a working order, which is returned too. It has so many examples that a mistake
 // among them is in many contradictions, most of them long.
 fn crowded_world(edit rng: random.Rng) -> (World, List<Size>) {
-  var hidden = List.filled_by(40, at => Size(at))
-  rng.shuffle(edit hidden)
+  hidden = shuffled_order(edit rng, 40)
 
   // Neighbors in that order disagree.
   outcomes = List.filled_by(40, rule => (hidden.find(Size(rule)) else 0) % 2)
   var world = World { rules: rules_with(outcomes), examples: [], precedences: [], fallback: none }
   world.examples =
     List.filled_by(300, _ => world.judged_by(hidden, rng.sample(hidden, rng.between(2, 5))))
-  world.precedences = List.filled_by(rng.below(10), _ => {
-    at = rng.below(39)
-    Precedence { earlier: hidden[at], later: hidden[rng.between(at + 1, 39)] }
-  })
-
+  world.precedences = precedences_from(edit rng, hidden, rng.below(10))
   (world, hidden)
 }
 
@@ -544,8 +557,7 @@ fn World.check_with_hidden_group(
   edit rng: random.Rng,
 ) {
   for example in group { @examples.insert(rng.below(@examples.size + 1), example) }
-  answer = reorder(@rules, @examples, @precedences, (rule, input) => input.has(rule))
-  :contradiction(found) = answer else panic("expected a contradiction")
+  :contradiction(found) = @answer(:lower) else panic("expected a contradiction")
   @check_contradiction(found, :one_at_a_time)
   expect found.examples.size <= group.size
 }
@@ -638,15 +650,9 @@ test "a group also has at most two if one or two examples contradict the precede
     had_bad_pair = world.has_bad_pair()
 
     // The precedences agree with a shuffled order, and leave the circle's rules alone.
-    var order = List.filled_by(world.rules.size - 3, at => Int(at))
-    rng.shuffle(edit order)
-    world.precedences = List.filled_by(rng.below(order.size + 1), _ => {
-      at = rng.below(order.size - 1)
-      Precedence {
-        earlier: order[at],
-        later: order[rng.between(at + 1, min(at + 2, order.size - 1))],
-      }
-    })
+    hidden = shuffled_order(edit rng, world.rules.size - 3)
+    count = rng.below(hidden.size + 1)
+    world.precedences = precedences_from(edit rng, hidden, count, reach: 2)
 
     size = world.check_for_bad_pair()
     sizes.push(size)
