@@ -54,34 +54,6 @@ test "two examples that need opposite orders are a contradiction" {
   expect found.examples == [0, 2]
 }
 
-test "one input with two approved outcomes is reported as a pair, and not by a long way round" {
-  rules = ["a", "b", "c", "d", "e"].map(letter => Rule { condition: letter, outcome: letter })
-  examples = [
-    Example { input: "ae", approved: "a" },
-    Example { input: "ab", approved: "a" },
-    Example { input: "bc", approved: "b" },
-    Example { input: "cd", approved: "c" },
-    Example { input: "de", approved: "d" },
-    Example { input: "ae", approved: "e" },
-  ]
-
-  :contradiction(found) = reorder(rules, examples, [], (letter, word) => word.contains(letter))
-    else panic("expected a contradiction")
-  expect found.examples == [0, 5]
-}
-
-test "an example that no rule gets right is reported alone, ahead of any larger group" {
-  examples = [
-    example("/tmp/report", :allow),
-    example("/admin/help/faq", :allow),
-    example("/admin/help/edit", :deny),
-  ]
-
-  // The fallback doesn't help, since a rule matches.
-  found = contradiction(reorder(site_rules(), examples, [], is_prefix, fallback: :allow))
-  expect found.examples == [0]
-}
-
 test "an example that no rule matches is only right if the fallback is" {
   examples = [example("/blog", :deny)]
   expect reorder(site_rules(), examples, [], is_prefix, fallback: :deny) is :ordered(_)

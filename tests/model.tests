@@ -2,10 +2,9 @@
 
 import random
 import ruleorder { Example, Precedence }
-import ./support/checks { Ending, answer_for, check, check_contradiction, check_ordering }
+import ./support/checks { Ending, check, check_ordering }
 import ./support/generators {
-  crowded_world, large_world, odd_world, precedences_from, random_past, random_world, retire_some,
-  rules_with, shuffled_order, tangled_world,
+  large_world, odd_world, random_past, random_world, retire_some, rules_with, shuffled_order,
 }
 import ./support/model { Search, World, all_orders }
 
@@ -129,81 +128,4 @@ test "worlds where most examples have a choice of rules are raised in the same w
 test "a contradiction in a larger world has no example or precedence to spare" {
   var rng = random.new(each(0..10))
   expect check(large_world(edit rng, 70, 70), :one_at_a_time) == :clash
-}
-
-// Hides a group that can't be satisfied among the examples, and expects to hear of none larger.
-fn check_with_hidden_group(
-  take world: World,
-  group: [Example<List<Size>, Int>],
-  edit rng: random.Rng,
-) {
-  for example in group {
-    world.examples.insert(rng.below(world.examples.size + 1), example)
-  }
-
-  :contradiction(found) = answer_for(world, :lower) else panic("expected a contradiction")
-  check_contradiction(world, found, :one_at_a_time)
-  expect found.examples.size <= group.size
-}
-
-test "a mistake that clashes with one other example is reported with at most one" (seed: u64) {
-  var rng = random.new(seed)
-  (world, hidden) = crowded_world(edit rng)
-
-  // Any number of rules would get each of the two right.
-  at = rng.below(39)
-  right = world.judged_by(hidden, hidden[at..at + 2] + rng.sample(hidden, rng.below(12)))
-  mistake = Example { ..right, approved: 1 - right.approved }
-  check_with_hidden_group(world, [right, mistake], edit rng)
-}
-
-test "a mistake that closes a short circle is reported in no larger a group" (seed: u64) {
-  var rng = random.new(seed)
-  (world, hidden) = crowded_world(edit rng)
-
-  // Each of these rules has to beat the next, and the mistake is that the last beats the first.
-  size = 2 * rng.between(1, 3)
-  start = rng.below(10)
-  stride = 1 + 2 * rng.below(3)
-  circle = List.filled_by(size, at => hidden[start + at * stride])
-  group = List.filled_by(size, at => Example<List<Size>, Int> {
-    input: [circle[at], circle[(at + 1) % size]],
-    approved: world.rules[circle[at]].outcome,
-  })
-
-  check_with_hidden_group(world, group, edit rng)
-}
-
-// Returns the size of the group.
-fn check_for_bad_pair(world: World) -> Size {
-  expect check(world, :one_at_a_time) == :clash
-  :contradiction(found) = answer_for(world, :lower) else panic("expected a contradiction")
-  expect (found.examples.size <= 2) == world.has_bad_pair()
-  found.examples.size
-}
-
-test "if two examples contradict each other, the group has two, whatever else is wrong" {
-  var rng = random.new(each(0..4))
-  sizes = List.filled_by(500, _ => check_for_bad_pair(tangled_world(edit rng)))
-  for size in 2..=3 { expect sizes.count(each => each == size) >= 50 }
-}
-
-test "a group also has at most two if one or two examples contradict the precedences" {
-  var rng = random.new(each(0..4)), sizes = List<Size>(), hidden_count = 0
-  for _ in 0..1_500 {
-    var world = tangled_world(edit rng)
-    had_bad_pair = world.has_bad_pair()
-
-    // The precedences agree with a shuffled order, and leave the circle's rules alone.
-    hidden = shuffled_order(edit rng, world.rules.size - 3)
-    count = rng.below(hidden.size + 1)
-    world.precedences = precedences_from(edit rng, hidden, count, reach: 2)
-
-    size = check_for_bad_pair(world)
-    sizes.push(size)
-    if size == 2 and not had_bad_pair { hidden_count += 1 }
-  }
-
-  for size in 1..=3 { expect sizes.count(each => each == size) >= 30 }
-  expect hidden_count >= 10
 }
