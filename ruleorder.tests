@@ -1,3 +1,5 @@
+import ./tests/support/failure { Unreadable }
+
 type Access = allow | deny
 
 fn rule(prefix: Str, outcome: Access) -> Rule<Text, Access> { Rule { condition: prefix, outcome } }
@@ -79,13 +81,11 @@ test "each rule is tried on each example once, even to find a contradiction" {
   expect calls == 4 * 2
 }
 
-data BadPattern { pattern: Text }
-
 test "a failure of the match function reaches the caller" {
   expect reorder(site_rules(), [example("/shop", :allow)], [], (prefix, path) => {
-    if prefix == "/tmp" { fail BadPattern { pattern: prefix } }
+    if prefix == "/tmp" { fail Unreadable { text: prefix } }
     is_prefix(prefix, path)
-  }) fails BadPattern { pattern: "/tmp" }
+  }) fails Unreadable { text: "/tmp" }
 }
 
 test "a precedence is honored even where no example needs it" {

@@ -1,6 +1,4 @@
-fn before(leader: Size, follower: Size) -> Constraint {
-  Constraint { leaders: [leader], followers: [follower] }
-}
+import /tests/support/constraints { before }
 
 test "a rule that nothing needs is settled, and the others keep their places" {
   constraints = [before(2, 0), Constraint { leaders: [], followers: [] }]

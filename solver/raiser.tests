@@ -1,6 +1,4 @@
-fn before(leader: Size, follower: Size) -> Constraint {
-  Constraint { leaders: [leader], followers: [follower] }
-}
+import /tests/support/constraints { before }
 
 test "with no constraints, the rules stay in order" {
   expect raise(0, []) == []

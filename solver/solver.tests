@@ -1,6 +1,4 @@
-fn before(leader: Size, follower: Size) -> Constraint {
-  Constraint { leaders: [leader], followers: [follower] }
-}
+import /tests/support/constraints { before }
 
 test "constraints that agree give an order" {
   expect solve(3, [before(2, 1), before(1, 0)]) == :order([2, 1, 0])

@@ -4,8 +4,7 @@
 import ruleorder {
   Answer, Change, Contradiction, Example, Move, Ordering, Orphan, Precedence, Rule, Way, reorder,
 }
-
-data Unreadable { text: Text }
+import ./support/failure { Unreadable }
 
 // A rule matches the words that contain its letter.
 fn has_letter(letter: Str, word: Str) -> Bool {

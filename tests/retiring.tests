@@ -1,7 +1,8 @@
 // What follows when a rule is retired.
 
 import ruleorder { Answer, Contradiction, Example, Move, Orphan, Precedence, Rule, Way, reorder }
-import ./ledger { Ledger, change, is_in }
+import ./support/failure { Unreadable }
+import ./support/ledger { Ledger, change, is_in }
 
 fn retiring(retired: [Size]) -> Ledger {
   var ledger = Ledger {}
@@ -109,15 +110,13 @@ test "an outcome of none is lost too, unless the fallback is some(none)" {
     and kept.orphans.is_empty()
 }
 
-data BadWord { word: Text }
-
 test "a failure on a retired rule fails the call, on an example or a past input" {
   ledger = retiring([2])
   asked = each(ledger, Ledger { ..ledger, past: [] }, Ledger { ..ledger, examples: [] })
   expect asked.answer(each(Way.all), (word, payment) => {
-    if word == "RAIL" { fail BadWord { word } }
+    if word == "RAIL" { fail Unreadable { text: word } }
     is_in(word, payment)
-  }) fails BadWord { word: "RAIL" }
+  }) fails Unreadable { text: "RAIL" }
 }
 
 test "a retired rule is tried once on each example and past input, like any other" {

@@ -1,7 +1,8 @@
 // Lowering, raising and the gentler way, and the past inputs that each changes.
 
 import ruleorder { Contradiction, Example, Move, Precedence, Rule, Way, reorder }
-import ./ledger { Ledger, change, is_in }
+import ./support/failure { Unreadable }
+import ./support/ledger { Ledger, change, is_in }
 
 test "lowering the broad rule changes an input that had nothing to do with the example" {
   found = Ledger {}.ordering(:lower)
@@ -110,16 +111,14 @@ test "each rule is tried once on each example and past input" {
   expect tried.size == 4 * 5 and Set.of(tried).size == tried.size
 }
 
-data Unreadable { payment: Text }
-
 fn fails_on_cash(word: Text, payment: Text) -> Bool {
-  if payment == "CASH" { fail Unreadable { payment } }
+  if payment == "CASH" { fail Unreadable { text: payment } }
   is_in(word, payment)
 }
 
 test "a failure on a past input fails the call, even if the order already works" {
   ledger = each(Ledger {}, Ledger { examples: [] })
-  expect ledger.answer(each(Way.all), fails_on_cash) fails Unreadable { payment: "CASH" }
+  expect ledger.answer(each(Way.all), fails_on_cash) fails Unreadable { text: "CASH" }
 }
 
 fn never_on_past(word: Text, payment: Text) -> Bool {
