@@ -2,15 +2,9 @@
 # Adds the package to a new project, as a user would. That proves its claims for a match function
 # that the project's own proofs don't see, and counts what could panic or run forever.
 set -eu
+. test/support/new_project.sh
 
-package=$PWD
-project=$(mktemp -d)
-trap 'rm -rf "$project"' EXIT
-stet new "$project/user" tool empty
-cd "$project/user"
-
-stet add "$package" local/ruleorder > ../added.txt 2>&1 || { cat ../added.txt; exit 1; }
-if grep -E 'panic|unproved|may not terminate' ../added.txt; then exit 1; fi
+if grep -E 'panic|unproved|may not terminate' "$added"; then exit 1; fi
 
 # A user's build has to prove the package's `proved require`s. It mustn't need the claims that
 # suppose a well-behaved match function, so this one edits, uses a port and can fail.
@@ -47,6 +41,5 @@ fn main() {
 }
 STET
 
-rm -f src/main.tests
 stet prove
 test "$(stet run src/main.stet)" = "[1, 0] after 2 calls"

@@ -3,6 +3,7 @@
 
 import random
 import ruleorder { Contradiction, Example, Precedence, Rule, Way, reorder }
+import ./support/timing { Problem, timed }
 
 // A rule's condition is its number, and an input lists the numbers of the rules that match it.
 data World {
@@ -12,14 +13,10 @@ data World {
   precedences: List<Precedence> = [],
 }
 
-type Problem = wrong_answer | too_slow
-
 fn World.contradiction(self, way: Way) -> Contradiction {
-  start = Clock.monotonic()
-  answer = reorder(@rules, @examples, @precedences, (rule, input) => input.has(rule), way: way)
-  time = Clock.monotonic() - start
-  Console.print("{@name}, {way}: {time.ms()} ms")
-  if time >= 5s { fail Problem.too_slow }
+  answer = timed("{@name}, {way}", 5s, () => {
+    reorder(@rules, @examples, @precedences, (rule, input) => input.has(rule), way: way)
+  })
 
   :contradiction(found) = answer else fail Problem.wrong_answer
   found

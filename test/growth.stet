@@ -2,6 +2,7 @@
 // list with many short ones, so it doesn't depend on how fast the machine is.
 
 import ruleorder { Example, Precedence, Rule, reorder }
+import ./support/timing { Problem }
 
 const short = 5_000
 const long = 100 * short
@@ -18,8 +19,6 @@ fn Shape.precedences(self, rule_count: Size) -> List<Precedence> {
     :zigzag => List.filled_by(half, at => Precedence { earlier: half + at, later: at })
   }
 }
-
-data TooSlow {}
 
 // The best of three, in case the machine is busy.
 fn time_to_order(rule_count: Size, shape: Shape) -> Duration {
@@ -48,5 +47,5 @@ fn main() {
     if at_once > in_pieces * 8 { is_too_slow = true }
   }
 
-  if is_too_slow { fail TooSlow {} }
+  if is_too_slow { fail Problem.too_slow }
 }

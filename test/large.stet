@@ -1,6 +1,7 @@
 // Runs large inputs through a built program, checks each answer, and prints how long it took.
 
 import ruleorder { Answer, Example, Move, Precedence, Rule, reorder }
+import ./support/timing { Problem, timed }
 
 // A rule's condition is its own position, and an input matches the rules from `low` to `high`, or
 // only those two.
@@ -9,8 +10,6 @@ data Span { low: Int, high: Int, is_filled: Bool = false }
 fn matches(rule: Int, span: Span) -> Bool {
   if span.is_filled { span.low <= rule <= span.high } else { rule == span.low or rule == span.high }
 }
-
-data WrongAnswer { name: Text }
 
 // Each rule has an outcome of its own.
 fn check(
@@ -21,10 +20,8 @@ fn check(
   is_right: fn(Answer<Int, Int>) -> Bool,
 ) {
   rules = List.filled_by(rule_count, at => Rule<Int, Int> { condition: at, outcome: at })
-  start = Clock.monotonic()
-  answer = reorder(rules, examples, precedences, matches)
-  Console.print("{name}: {(Clock.monotonic() - start).ms()} ms")
-  if not is_right(answer) { fail WrongAnswer { name } }
+  answer = timed(name, none, () => reorder(rules, examples, precedences, matches))
+  if not is_right(answer) { fail Problem.wrong_answer }
 }
 
 // An example that needs the next rule to come before this one.

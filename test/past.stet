@@ -4,6 +4,7 @@
 
 import random
 import ruleorder { Change, Example, Ordering, Orphan, Rule, Way, reorder }
+import ./support/timing { Problem, timed }
 
 const rule_count = 2_000
 
@@ -96,16 +97,13 @@ fn World.is_right(self, found: Ordering<i32, Int>) -> Bool {
     and @examples.all(each => @new_outcome(each.input, after) == each.approved)
 }
 
-type Problem = wrong_answer | too_slow
-
 fn World.check(self, name: Str) {
   for way in Way.all {
-    start = Clock.monotonic()
-    answer = reorder(@rules, @examples, [], matches, @fallback, way, @past)
-    time = Clock.monotonic() - start
-    Console.print("{name}, {way}: {time.ms()} ms")
+    answer = timed("{name}, {way}", 5s, () => {
+      reorder(@rules, @examples, [], matches, @fallback, way, @past)
+    })
+
     if not (answer is :ordered(found) and @is_right(found)) { fail Problem.wrong_answer }
-    if time >= 5s { fail Problem.too_slow }
   }
 }
 

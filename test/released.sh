@@ -1,14 +1,7 @@
 #!/bin/sh
 # Releases a program that says `must not panic` and calls the package, as a user would.
 set -eu
-
-package=$PWD
-project=$(mktemp -d)
-trap 'rm -rf "$project"' EXIT
-stet new "$project/user" tool empty
-cd "$project/user"
-stet add "$package" local/ruleorder
-rm -f src/main.tests
+. test/support/new_project.sh
 
 # Takes the type of the outcomes, and one of them.
 release_with() {

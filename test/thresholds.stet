@@ -3,6 +3,7 @@
 
 import random
 import ruleorder { Example, Ordering, Rule, Way, reorder }
+import ./support/timing { Problem, timed }
 
 fn matches(least: Int, amount: Int) -> Bool { amount >= least }
 
@@ -31,15 +32,8 @@ fn gets_right(rules: [Rule<Int, Int>], example: Example<Int, Int>) -> Bool {
   rules.first_where(rule => matches(rule.condition, example.input))?.outcome == example.approved
 }
 
-type Problem = wrong_answer | too_slow
-
 fn World.order(self, way: Way, limit: Duration) -> Ordering<Int, Int> {
-  start = Clock.monotonic()
-  answer = reorder(@rules, @examples, [], matches, way: way)
-  time = Clock.monotonic() - start
-  Console.print("{@name}, {way}: {time.ms()} ms")
-  if time >= limit { fail Problem.too_slow }
-
+  answer = timed("{@name}, {way}", limit, () => reorder(@rules, @examples, [], matches, way: way))
   :ordered(found) = answer else fail Problem.wrong_answer
   if not @examples.all(example => gets_right(found.rules, example)) { fail Problem.wrong_answer }
   found
