@@ -61,28 +61,50 @@ fn check_catch_all() {
   }
 }
 
-fn fingerprint(order: [Size]) -> Int {
-  var sum = 0
-  for rule in order { sum = (sum * 1_009 + rule) % 1_000_003 }
-
-  sum
+// Where each threshold is an example's amount, an order works just when every threshold that starts
+// a run of equal outcomes comes before all of the lower ones. If a lower one came first, it would
+// decide both that amount and the one below, which need different outcomes.
+fn starts_a_run(least: Int, outcomes: [Int]) -> Bool {
+  least == 0 or outcomes[least - 1] != outcomes[least]
 }
 
-// Many orders work here. The fingerprints are of those that an earlier, slower raiser found.
+// From the top down, each position goes to the earliest threshold with no higher start left.
+fn lower_plainly(take unplaced: List<Int>, outcomes: [Int]) -> List<Int> {
+  var order = List<Int>()
+  while unplaced.filter(least => starts_a_run(least, outcomes)).max() is some(highest_start) {
+    at = unplaced.find_where(least => least >= highest_start) else never
+    order.push(unplaced.remove(at))
+  }
+
+  order + unplaced
+}
+
+// From the bottom up, each goes to the latest that starts no run, or has no lower one left.
+fn raise_plainly(take unplaced: List<Int>, outcomes: [Int]) -> List<Int> {
+  var order = List<Int>()
+  while unplaced.min() is some(lowest) {
+    at = unplaced.find_last_where(least => least == lowest or not starts_a_run(least, outcomes))
+      else never
+    order.push(unplaced.remove(at))
+  }
+
+  order.reversed()
+}
+
+// Many orders work here, and each way has to find its own.
 fn check_three_outcomes() {
   var rng = random.new(1), shuffled = lowest_first(1_000)
   rng.shuffle(edit shuffled)
   outcomes = List.filled_by(1_000, _ => Int(rng.below(3)))
-  for (world, fingerprints) in [
-    (
-      world_of("three outcomes, lowest first", lowest_first(1_000), outcomes),
-      [885_265, 885_265, 885_265],
-    ),
-    (world_of("three outcomes, shuffled", shuffled, outcomes), [80_111, 823_356, 823_356]),
-  ] {
-    for at, way in Way.all {
-      if fingerprint(world.order(way, 5s).order) != fingerprints[at] { fail Problem.wrong_answer }
-    }
+  for (name, thresholds) in [("lowest first", lowest_first(1_000)), ("shuffled", shuffled)] {
+    world = world_of("three outcomes, {name}", thresholds, outcomes)
+    lowered = world.order(:lower, 5s)
+    raised = world.order(:raise, 5s)
+    gentler = world.order(:gentler, 5s)
+    is_right = lowered.rules.map(rule => rule.condition) == lower_plainly(thresholds, outcomes)
+      and raised.rules.map(rule => rule.condition) == raise_plainly(thresholds, outcomes)
+      and gentler == if raised.moves.size < lowered.moves.size { raised } else { lowered }
+    if not is_right { fail Problem.wrong_answer }
   }
 }
 
