@@ -60,8 +60,6 @@ fn example_constraints<Condition, Input, Outcome: Equal, E>(
 
   var constraints = List<Constraint>()
   for id, example in examples {
-    invariant constraints.size == id
-
     // An order meets one of these constraints just when it gets that example right.
     invariant every done in 0..id { stands_for(constraints[done], trials[done]) }
 

@@ -10,6 +10,4 @@ pub spec fn is_heap_of_earliest(rules: [Size]) -> Bool { is_heap(rules, (a, b) =
 pub proof fn earliest_is_first(rules: [Size]) {
   require is_heap_of_earliest(rules)
   claim every rule in rules { rules[0] <= rule }
-
-  heap_root_is_minimum(rules, (a, b) => a < b)
 }
