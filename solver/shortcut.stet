@@ -9,18 +9,23 @@ import bitset { BitSet }
 import ./constraint { Constraint }
 import ./index { index_by }
 
+// Finding the redundant constraints costs as much as several searches, and there may be none. With
+// this many searches to make, that hardly counts.
+const many_suspects = 200
+
 // Proposes some constraints that conflict, if it finds fewer than there are suspects.
 pub fn find_shortcut(suspects: [Size], rule_count: Size, constraints: [Constraint]) -> BitSet? {
   proved require every constraint in constraints { constraint.fits(rule_count) }
   proved require every id in suspects { id < constraints.size }
 
   leader_counts = constraints.map(constraint => Size(constraint.leaders.size))
-  var is_skipped = find_redundant(constraints)
-  for suspect in suspects { is_skipped[suspect] = false }
+  var led_by = index_fewest_leaders_first(rule_count, constraints, leader_counts)
+  if suspects.size >= many_suspects {
+    var is_skipped = find_redundant(constraints)
+    for suspect in suspects { is_skipped[suspect] = false }
 
-  // Those with the fewest leaders tend to be cheapest, and seeing them first rules out the others.
-  led_by = index_by(:leader, rule_count, constraints)
-    .map(ids => ids.filter(id => not is_skipped[id]).sorted_by(id => leader_counts[id]))
+    led_by = led_by.map(ids => ids.filter(id => not is_skipped[id]))
+  }
 
   var best: BitSet? = none, limit = suspects.size
   for suspect in suspects {
@@ -30,6 +35,27 @@ pub fn find_shortcut(suspects: [Size], rule_count: Size, constraints: [Constrain
   }
 
   best
+}
+
+// For each rule, the constraints that it's a leader of. Those with the fewest leaders tend to be
+// cheapest, and seeing them first rules out the others.
+fn index_fewest_leaders_first(
+  rule_count: Size,
+  constraints: [Constraint],
+  leader_counts: [Size],
+) -> List<List<Size>> {
+  proved require every constraint in constraints { constraint.fits(rule_count) }
+  proved require leader_counts.size == constraints.size
+  claim result.size == rule_count and every ids in result {
+    every id in ids { id < constraints.size }
+  }
+
+  led_by = index_by(:leader, rule_count, constraints)
+  prove every rule in 0..rule_count {
+    every id in led_by[rule] { led_by[rule].has(id) and id < constraints.size }
+  }
+
+  led_by.map(ids => ids.sorted_by(id => leader_counts[id]))
 }
 
 // For each constraint, whether one of its several leaders has to come before the same followers
