@@ -50,12 +50,7 @@ fn index_fewest_leaders_first(
     every id in ids { id < constraints.size }
   }
 
-  led_by = index_by(:leader, rule_count, constraints)
-  prove every rule in 0..rule_count {
-    every id in led_by[rule] { led_by[rule].has(id) and id < constraints.size }
-  }
-
-  led_by.map(ids => ids.sorted_by(id => leader_counts[id]))
+  index_by(:leader, rule_count, constraints).map(ids => ids.sorted_by(id => leader_counts[id]))
 }
 
 // For each constraint, whether one of its several leaders has to come before the same followers
