@@ -58,6 +58,10 @@ fn example_constraints<Condition, Input, Outcome: Equal, E>(
     any example in examples { not can_try(example.input, rules, matches) }
   }
 
+  // This changes no answer, but it moves the loop's machine code. Without it, one processor ran a
+  // trivial `matches` three times as slowly, so time a built test/contradictions.stet if it goes.
+  if examples.is_empty() { return :constraints([]) }
+
   var constraints = List<Constraint>()
   for id, example in examples {
     // An order meets one of these constraints just when it gets that example right.
